@@ -1,0 +1,106 @@
+// The state machine of RFC 5011, section 4, for one key.
+
+pub type Period = Duration where it > 0s, "has to be longer than 0s"
+
+pub data Policy {
+  hold_down: Period,       // for adding a key, and for removing a revoked one
+  query_interval: Period,  // the longest gap between observations that a wait survives
+}
+
+pub type State =
+  | start
+  | add_pending(since: Moment)
+  | valid
+  | missing
+  | revoked(last_seen: Moment)
+  | removed
+
+// What one observation says about a key.
+pub type Sighting = absent | present | revoked
+
+pub type Reason =
+  | new_key
+  | hold_down_passed
+  | absent
+  | present_again
+  | revoke_bit
+  | absent_for_hold_down
+  | gap(Duration)
+  | absent_from_late_observation
+
+// `reason` is none if the key stays as it was.
+pub data Step { state: State, reason: Reason? = none }
+
+pub fn State.is_trusted(self) -> Bool { self is :valid | :missing }
+pub fn State.is_retired(self) -> Bool { self is :revoked(_) | :removed }
+
+// Returns the state after an observation that was made at `seen`. `latest` is the time of the
+// newest observation before this one.
+pub fn State.step(self, sighting: Sighting, seen: Moment, latest: Moment, policy: Policy) -> Step {
+  // The revoke bit retires a key, nothing else does, and there's no way back.
+  claim result.state.is_retired() == (@is_retired() or sighting == :revoked)
+  claim if @is_trusted() { result.state.is_trusted() == (sighting != :revoked) }
+
+  // A key gains trust exactly when an unbroken wait reaches the hold-down.
+  claim if not @is_trusted() {
+    result.state.is_trusted()
+      == (self is :add_pending(since)
+        and sighting == :present
+        and 0s < seen - latest <= policy.query_interval
+        and seen - since >= policy.hold_down)
+  }
+
+  // A gap restarts the wait.
+  claim if self is :add_pending(_) and sighting == :present {
+    if seen - latest > policy.query_interval { result.state == :add_pending(seen) }
+  }
+
+  // Only a revoked key's last sighting changes without a reason to log.
+  claim result.reason is not none
+    or result.state == self
+    or (self is :revoked(_) and result.state is :revoked(_))
+
+  if sighting == :revoked and not @is_retired() {
+    return Step { state: :revoked(seen), reason: :revoke_bit }
+  }
+
+  gap = seen - latest
+  if gap > 0s { @step_in_order(sighting, seen, gap, policy) } else { @step_late(sighting, seen) }
+}
+
+fn State.step_in_order(
+  self,
+  sighting: Sighting,
+  seen: Moment,
+  gap: Duration,
+  policy: Policy,
+) -> Step {
+  is_listed = sighting != :absent
+  match self {
+    :start if is_listed => Step { state: :add_pending(seen), reason: :new_key }
+    :add_pending(_) if not is_listed => Step { state: :start, reason: :absent }
+    :add_pending(_) if gap > policy.query_interval => {
+      Step { state: :add_pending(seen), reason: :gap(gap) }
+    }
+    :add_pending(since) if seen - since >= policy.hold_down => {
+      Step { state: :valid, reason: :hold_down_passed }
+    }
+    :valid if not is_listed => Step { state: :missing, reason: :absent }
+    :missing if is_listed => Step { state: :valid, reason: :present_again }
+    :revoked(_) if is_listed => Step { state: :revoked(seen) }
+    :revoked(last_seen) if seen - last_seen >= policy.hold_down => {
+      Step { state: :removed, reason: :absent_for_hold_down }
+    }
+    else => Step { state: self }
+  }
+}
+
+// A late observation can count against a key but never for it. That makes it harmless to apply one
+// a second time, as happens after a crash.
+fn State.step_late(self, sighting: Sighting, seen: Moment) -> Step {
+  if self is :add_pending(since) and since <= seen and sighting == :absent {
+    return Step { state: :start, reason: :absent_from_late_observation }
+  }
+
+  Step { state: self }
+}
