@@ -1,0 +1,122 @@
+// The state of every key of one zone.
+import ./dnskey { Dnskey, Flags, KeyId, OtherBits }
+import ./observation { Observation }
+import ./rollover { Policy, Reason, Sighting, State }
+
+pub data Entry { flags: OtherBits, state: State }
+
+pub type Tracker {
+  // The time of the newest observation.
+  pub readonly latest: Moment = Moment.epoch(),
+  // A removed key stays here forever, so that it can't come back as a new one.
+  pub readonly keys: Map<KeyId, Entry> = Map(),
+}
+  // A revoked key is never trusted again.
+  claim every method {
+    every id: KeyId {
+      if (old self).state_of(id).is_retired() { @state_of(id).is_retired() }
+    }
+  }
+
+pub data Change { key: Dnskey, from: State, to: State, reason: Reason }
+
+pub fn Tracker.new() -> Tracker { Tracker {} }
+
+pub fn Tracker.state_of(self, id: KeyId) -> State { state_in(@keys, id) }
+
+fn state_in(keys: Map<KeyId, Entry>, id: KeyId) -> State { keys.get(id)?.state else :start }
+
+// The key's record as it is without the revoke bit, so that its tag is the same all its life.
+pub fn Entry.key(self, id: KeyId) -> Dnskey {
+  Dnskey { flags: Flags { is_revoked: false, other_bits: @flags }, id }
+}
+
+pub fn Tracker.observe(edit self, observation: Observation, policy: Policy) -> List<Change> {
+  // Every key takes one step, whether or not it's in the observation.
+  claim every id: KeyId {
+    @state_of(id)
+      == (old self).state_of(id)
+        .step(sighting_in(observation.keys, id), observation.seen, old @latest, policy).state
+  }
+
+  claim @latest == max(old @latest, observation.seen)
+
+  listed = listed_flags(observation.keys)
+  add_new_keys(edit @keys, listed)
+  changes = step_keys(edit @keys, listed, observation.seen, @latest, policy)
+  @keys.retain((_, entry) => entry.state != :start)
+  @latest = max(@latest, observation.seen)
+  changes
+}
+
+fn add_new_keys(edit keys: Map<KeyId, Entry>, listed: Map<KeyId, Flags>) {
+  claim every id: KeyId { state_in(keys, id) == state_in(old keys, id) }
+  claim every id, _ in listed { keys.has(id) }
+
+  for id, flags in listed {
+    if not keys.has(id) { keys[id] = Entry { flags: flags.other_bits, state: :start } }
+  }
+}
+
+fn step_keys(
+  edit keys: Map<KeyId, Entry>,
+  listed: Map<KeyId, Flags>,
+  seen: Moment,
+  latest: Moment,
+  policy: Policy,
+) -> List<Change> {
+  claim every id: KeyId { keys.has(id) == (old keys).has(id) }
+  claim every id, entry in keys {
+    entry.state
+      == state_in(old keys, id).step(sighting_of(listed.get(id)), seen, latest, policy).state
+  }
+
+  var changes = List<Change>()
+  for id, edit entry in keys {
+    flags = listed.get(id)
+    if flags is some(newest) and not newest.is_revoked and seen > latest {
+      entry.flags = newest.other_bits
+    }
+
+    step = entry.state.step(sighting_of(flags), seen, latest, policy)
+    if step.reason is some(reason) {
+      changes.push(Change { key: entry.key(id), from: entry.state, to: step.state, reason })
+    }
+
+    entry.state = step.state
+  }
+
+  changes
+}
+
+// The flags of each key that's revoked or could be a trust anchor. If a key is listed both with and
+// without the revoke bit, it's revoked.
+fn listed_flags(keys: [Dnskey]) -> Map<KeyId, Flags> {
+  claim every id: KeyId { sighting_of(result.get(id)) == sighting_in(keys, id) }
+
+  var listed = Map<KeyId, Flags>()
+  for at, key in keys {
+    invariant every id: KeyId { sighting_of(listed.get(id)) == sighting_in(keys[..at], id) }
+
+    if key.flags.is_revoked or (key.flags.is_key_signing() and not listed.has(key.id)) {
+      listed[key.id] = key.flags
+    }
+  }
+
+  listed
+}
+
+fn sighting_of(listed: Flags?) -> Sighting {
+  flags = listed else return :absent
+  if flags.is_revoked { :revoked } else { :present }
+}
+
+spec fn sighting_in(keys: [Dnskey], id: KeyId) -> Sighting {
+  if any key in keys { key.id == id and key.flags.is_revoked } {
+    :revoked
+  } else if any key in keys { key.id == id and key.flags.is_key_signing() } {
+    :present
+  } else {
+    :absent
+  }
+}

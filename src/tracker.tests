@@ -1,0 +1,109 @@
+import ./dnskey { Dnskey, KeyId }
+import ./observation { Observation }
+import ./samples { day, key, on_day, policy, revoked }
+
+fn Tracker.see(edit self, first_day: Int, last_day: Int, keys: List<Dnskey>) {
+  for number in first_day..=last_day { _ = @observe(on_day(number, keys), policy) }
+}
+
+fn Tracker.state(self, number: u8) -> State { @state_of(key(number).id) }
+
+test "a whole rollover" {
+  var tracker = Tracker.new()
+  tracker.see(0, 3, [key(1)])
+  tracker.see(4, 6, [key(1), key(2)])
+  expect tracker.state(1) == :valid and tracker.state(2) == :add_pending(day(4))
+  expect tracker.observe(on_day(7, [revoked(1), key(2)]), policy) == [
+    Change { key: key(1), from: :valid, to: :revoked(day(7)), reason: :revoke_bit },
+    Change { key: key(2), from: :add_pending(day(4)), to: :valid, reason: :hold_down_passed },
+  ]
+
+  tracker.see(8, 10, [key(2)])
+  expect tracker.state(1) == :removed
+
+  tracker.see(11, 20, [key(1), key(2), key(1, 0x8101)])
+  expect tracker.state(1) == :removed and tracker.state(2) == :valid
+}
+
+test "a key that's listed with and without the revoke bit is revoked" {
+  var tracker = Tracker.new()
+  tracker.see(0, 3, [key(1), revoked(1), revoked(2), key(2)])
+  expect tracker.state(1).is_retired() and tracker.state(2).is_retired()
+}
+
+test "only key-signing keys are followed, but any key can be revoked" {
+  var tracker = Tracker.new()
+  tracker.see(0, 3, [key(1, 256), key(2, 1), key(3)])
+  expect tracker.keys.keys() == [key(3).id]
+  tracker.see(4, 4, [key(3, 128)])
+  expect tracker.state(3) == :revoked(day(4))
+}
+
+test "keys that share a tag are followed separately" {
+  twin = Dnskey { ..key(1), id: KeyId { algorithm: 8, public_key: [0, 0, 0, 1] } }
+  expect twin.tag() == key(1).tag()
+  var tracker = Tracker.new()
+  tracker.see(0, 3, [key(1)])
+  tracker.see(4, 4, [twin])
+  expect tracker.state(1) == :missing and tracker.state_of(twin.id) == :add_pending(day(4))
+}
+
+test "a key has the flags that it was last seen with" {
+  var tracker = Tracker.new()
+  tracker.see(0, 3, [key(1)])
+  tracker.see(4, 4, [key(1, 0x8101)])
+  tracker.see(2, 2, [key(1)])
+  expect tracker.keys[key(1).id] == Entry { flags: 0x8101, state: :valid }
+}
+
+// The generated histories have two keys, which are mostly present and mostly seen on time.
+type Roll = Int where 0 <= it < 20
+data Query { delay: Roll, first: Roll, second: Roll }
+
+fn listing(number: u8, roll: Roll) -> List<Dnskey> {
+  match roll {
+    17 | 18 => []
+    13 => [revoked(number)]
+    else => [key(number)]
+  }
+}
+
+fn history(queries: [Query]) -> List<Observation> {
+  var seen = day(0)
+  queries.map(query => {
+    seen += if query.delay == 15 { 25h } else if query.delay > 15 { 12h } else { 24h }
+    Observation { seen, keys: listing(1, query.first) + listing(2, query.second) }
+  })
+}
+
+// The spec's words, tried on every stretch of the history.
+fn deserves_trust(observations: [Observation], number: u8) -> Bool {
+  if observations.any(each => each.keys.has(revoked(number))) { return false }
+  for first in 0..observations.size {
+    for last in first..observations.size {
+      if not observations[last].keys.has(key(number)) { break }
+      if last > first and observations[last].seen - observations[last - 1].seen > 24h { break }
+      if observations[last].seen - observations[first].seen >= 72h { return true }
+    }
+  }
+
+  false
+}
+
+test "the trusted keys are those that the spec says" (queries: List<Query>) {
+  observations = history(queries)
+  var tracker = Tracker.new()
+  for at, observation in observations {
+    _ = tracker.observe(observation, policy)
+    expect tracker.state(1).is_trusted() == deserves_trust(observations[..at + 1], 1)
+    expect tracker.state(2).is_trusted() == deserves_trust(observations[..at + 1], 2)
+  }
+}
+
+test "applying observations a second time changes nothing" (queries: List<Query>) {
+  var tracker = Tracker.new()
+  for observation in history(queries) { _ = tracker.observe(observation, policy) }
+  before = tracker
+  for observation in history(queries) { expect tracker.observe(observation, policy).is_empty() }
+  expect tracker == before
+}
