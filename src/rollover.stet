@@ -34,6 +34,17 @@ pub data Step { state: State, reason: Reason? = none }
 pub fn State.is_trusted(self) -> Bool { self is :valid | :missing }
 pub fn State.is_retired(self) -> Bool { self is :revoked(_) | :removed }
 
+pub fn State.label(self) -> Str {
+  match self {
+    :start => "start"
+    :add_pending(_) => "add_pending"
+    :valid => "valid"
+    :missing => "missing"
+    :revoked(_) => "revoked"
+    :removed => "removed"
+  }
+}
+
 // Returns the state after an observation that was made at `seen`. `latest` is the time of the
 // newest observation before this one.
 pub fn State.step(self, sighting: Sighting, seen: Moment, latest: Moment, policy: Policy) -> Step {

@@ -1,0 +1,61 @@
+// The file that the resolver reads, which has a DNSKEY record for each trusted key, in the format
+// of a zone file. Comments above the records give the state of each key, trusted or not.
+import codec
+import ./dnskey { Dnskey }
+import ./tracker { Tracker }
+
+pub type Zone = Text where is_zone(it), "has to be a lower-case domain name that ends with a dot"
+
+const label_bytes = ascii_set_where(c => c is 'a'..='z' | '0'..='9' | '-' | '_')
+
+fn is_zone(name: Str) -> Bool {
+  labels = name.strip_suffix(".") else return false
+  name == "." or (name.size <= 254 and labels.split('.').all(label => is_label(label)))
+}
+
+fn is_label(label: Str) -> Bool {
+  1 <= label.size <= 63 and label.bytes.all(byte => label_bytes.has(byte))
+}
+
+// Returns none if no key is trusted.
+pub fn render(zone: Zone, tracker: Tracker) -> Text? {
+  claim (result is none) == every _, entry in tracker.keys { not entry.state.is_trusted() }
+
+  trusted = trusted_keys(tracker)
+  if trusted.is_empty() { return none }
+  records = trusted.map(key => record(zone, key))
+  "; Written by holddown. Edits will be lost.\n{states(tracker)}{records.join("")}"
+}
+
+fn trusted_keys(tracker: Tracker) -> List<Dnskey> {
+  claim every key in result {
+    tracker.state_of(key.id).is_trusted() and not key.flags.is_revoked
+  }
+
+  claim every id, entry in tracker.keys {
+    not entry.state.is_trusted() or result.has(entry.key(id))
+  }
+
+  var trusted = List<Dnskey>()
+  for id, entry in tracker.keys {
+    if entry.state.is_trusted() { trusted.push(entry.key(id)) }
+  }
+
+  trusted
+}
+
+fn record(zone: Zone, key: Dnskey) -> Text {
+  fields = "{key.flags.bits()} {dnskey.protocol} {key.id.algorithm}"
+  "{zone} IN DNSKEY {fields} {codec.base64(key.id.public_key)} ; key {key.tag()}\n"
+}
+
+fn states(tracker: Tracker) -> Text {
+  var comments = ""
+  for id, entry in tracker.keys {
+    comments.add("; key {entry.key(id).tag()}: {entry.state.label()}")
+    if entry.state is :add_pending(since) { comments.add(" since {since}") }
+    comments.add("\n")
+  }
+
+  comments
+}

@@ -1,0 +1,41 @@
+import ./samples { key, on_day, policy, revoked }
+
+test "valid and missing keys get records, and the others only get comments" {
+  var tracker = Tracker.new()
+  _ = tracker.observe(on_day(0, [key(1), key(2), key(3), revoked(4)]), policy)
+  for day in 1..=3 {
+    _ = tracker.observe(on_day(day, [key(1), key(2), key(3)]), policy)
+  }
+
+  _ = tracker.observe(on_day(4, [key(1), revoked(3), key(5)]), policy)
+  expect render("example.", tracker) == """
+    ; Written by holddown. Edits will be lost.
+    ; key 1034: valid
+    ; key 1035: missing
+    ; key 1036: revoked
+    ; key 1037: removed
+    ; key 1038: add_pending since 2026-01-05T00:00:00.000Z
+    example. IN DNSKEY 257 3 8 AAE= ; key 1034
+    example. IN DNSKEY 257 3 8 AAI= ; key 1035
+
+    """
+}
+
+test "there's no file without a trusted key" {
+  var tracker = Tracker.new()
+  expect render(".", tracker) is none
+  _ = tracker.observe(on_day(0, [key(1), revoked(2)]), policy)
+  expect render(".", tracker) is none
+}
+
+test "a zone's name can't break the file's syntax" {
+  expect is_zone(each(".", "example.", "xn--p1ai.", "_a.example.org."))
+  expect not is_zone(each("", "example", "..", ".org.", "a..b.", "a b.", "a;.", "a\n.", "Org."))
+}
+
+test "a zone's name has DNS's limits" {
+  label = "a".repeat(63)
+  expect is_zone("{label}.") and not is_zone("{label}a.")
+  expect is_zone("{label}.{label}.{label}.{"a".repeat(61)}.")
+  expect not is_zone("{label}.{label}.{label}.{"a".repeat(62)}.")
+}
