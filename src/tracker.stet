@@ -1,4 +1,5 @@
 // The state of every key of one zone.
+import json { Json }
 import ./dnskey { Dnskey, Flags, KeyId, OtherBits }
 import ./observation { Observation }
 import ./rollover { Policy, Reason, Sighting, State }
@@ -7,9 +8,9 @@ pub data Entry { flags: OtherBits, state: State }
 
 pub type Tracker {
   // The time of the newest observation.
-  pub readonly latest: Moment = Moment.epoch(),
+  pub readonly latest: Moment,
   // A removed key stays here forever, so that it can't come back as a new one.
-  pub readonly keys: Map<KeyId, Entry> = Map(),
+  pub readonly keys: Map<KeyId, Entry>,
 }
   // A revoked key is never trusted again.
   claim every method {
@@ -18,9 +19,11 @@ pub type Tracker {
     }
   }
 
+pub Tracker is Json
+
 pub data Change { key: Dnskey, from: State, to: State, reason: Reason }
 
-pub fn Tracker.new() -> Tracker { Tracker {} }
+pub fn Tracker.new() -> Tracker { Tracker { latest: Moment.epoch(), keys: Map() } }
 
 pub fn Tracker.state_of(self, id: KeyId) -> State { state_in(@keys, id) }
 

@@ -1,0 +1,75 @@
+// The two files that the program writes: its own state, and the resolver's anchor file.
+import error
+import io
+import json { Json }
+import logging
+import ./anchor_file { Zone }
+import ./tracker { Tracker }
+
+pub data Store { zone: Zone, state_path: Path, anchor_path: Path }
+
+data Saved { zone: Zone, tracker: Tracker }
+Saved is Json { is_saved = true }
+
+// Returns none if nothing has been saved yet. A damaged file is an error, because starting afresh
+// would forget which keys were revoked.
+pub fn Store.load(self) -> Tracker? {
+  contents = io.read(@state_path) catch io.Error { reason: :missing, .. } { return none }
+  saved = json.decode_saved<Saved>(contents) catch e {
+    fail error.other("{@state_path.display()} is damaged: {e}")
+  }
+
+  if saved.zone != @zone {
+    fail error.other("{@state_path.display()} is for the zone {saved.zone}, and not for {@zone}")
+  }
+
+  saved.tracker
+}
+
+// Saves the state, and then brings the anchor file into line with it.
+pub fn Store.commit(self, tracker: Tracker) {
+  // The anchor file only ever gets what a state that has just been saved calls for.
+  claim before Store.replace_anchors(_, text) {
+    Store.save_state(_, tracker) returned _ and anchor_file.render(@zone, tracker) == text
+  }
+
+  claim never uses files except [Store.save_state, Store.replace_anchors]
+
+  // Whenever it succeeds, there's either an up-to-date anchor file or an alarm.
+  claim if succeeds { Store.save_state(_, tracker) returned _ }
+  claim if succeeds {
+    if anchor_file.render(@zone, tracker) is some(text) {
+      Store.replace_anchors(_, text) returned _
+    } else {
+      raise_alarm called
+    }
+  }
+
+  @save_state(tracker)
+  text = anchor_file.render(@zone, tracker) else return raise_alarm(@zone)
+  @replace_anchors(text)
+}
+
+fn Store.save_state(self, tracker: Tracker) {
+  claim if succeeds {
+    io.save(@state_path, json.encode(Saved { zone: @zone, tracker }).bytes, true) returned _
+  }
+
+  io.save(@state_path, json.encode(Saved { zone: @zone, tracker }))
+}
+
+// An unchanged file is left alone, since a resolver may reload whenever it's replaced.
+fn Store.replace_anchors(self, text: Str) {
+  claim before io.save(_, contents) { contents == text.bytes }
+
+  current = io.read(@anchor_path) catch io.Error { reason: :missing, .. } { [] }
+  if current == text.bytes { return }
+  io.save(@anchor_path, text)
+  logging.info("replaced the anchor file")
+}
+
+fn raise_alarm(zone: Zone) {
+  logging.error("ALARM: no key is trusted, so the anchor file was left as it is", [
+    ("zone", "{zone}"),
+  ])
+}

@@ -1,0 +1,84 @@
+import error
+import io
+import system { FakeDisk, FakeLog }
+import ./samples { key, on_day, policy, revoked }
+
+with Fs, Disk, FileInfo, FileControl = FakeDisk.new(), Log = FakeLog.new()
+
+fn root_store() -> Store {
+  Store { zone: ".", state_path: "state.json", anchor_path: "anchors" }
+}
+
+fn trusting(keys: [u8]) -> Tracker {
+  var tracker = Tracker.new()
+  for day in 0..=3 {
+    _ = tracker.observe(on_day(day, keys.map(number => key(number))), policy)
+  }
+
+  tracker
+}
+
+test "the state reads back as it was saved" (tracker: Tracker) {
+  expect root_store().load() is none
+  root_store().commit(tracker)
+  expect root_store().load() == tracker
+}
+
+test "the state is on the disk before the anchor file is touched" {
+  root_store().commit(trusting([1]))
+  expect Disk.draft.calls.map(call => call.args.name) == ["state.json", "anchors"]
+
+  // A save is durable once it has its name and its folder has been synced.
+  expect before Disk.draft(name: name) {
+    name != "anchors"
+      or (Disk.publish returned :done
+        and after Disk.publish returned :done { Disk.sync_yielding returned :done })
+  }
+}
+
+test "if any step of saving the state fails, the anchor file stays as it was" {
+  Fs.files["anchors"] = copy "old".bytes
+  match each(0..3) {
+    0 => Fs.free_bytes = 0
+    1 => Fs.syncs_before_failure = each(0, 1)
+    else => Disk.publish.answer_next(:failed(:other))
+  }
+
+  expect root_store().commit(trusting([1])) fails io.Error { .. }
+  expect Fs.files["anchors"] == "old"
+}
+
+test "when the last trusted key is revoked, that's saved and there's an alarm" {
+  var tracker = trusting([1])
+  root_store().commit(tracker)
+  anchors = io.read("anchors")
+  _ = tracker.observe(on_day(4, [revoked(1), key(2)]), policy)
+  root_store().commit(tracker)
+  expect root_store().load() == tracker and io.read("anchors") == anchors
+  expect Log.lines.last()
+    == "error: ALARM: no key is trusted, so the anchor file was left as it is zone=\".\""
+}
+
+test "the anchor file is replaced only if it differs" {
+  root_store().commit(trusting([1]))
+  anchors = io.read("anchors")
+  root_store().commit(trusting([1]))
+  expect Log.lines == ["info: replaced the anchor file"]
+
+  Fs.files["anchors"] = copy "edited".bytes
+  root_store().commit(trusting([1]))
+  expect io.read("anchors") == anchors
+}
+
+test "a damaged state is refused" {
+  root_store().commit(trusting([1]))
+  saved = io.read("state.json")
+  Fs.files["state.json"] =
+    each(copy saved[..saved.size - 1], [], copy `{"zone":".","tracker":{}}`.bytes)
+  expect root_store().load() fails error.Error { .. }
+}
+
+test "another zone's state is refused" {
+  root_store().commit(trusting([1]))
+  expect Store { ..root_store(), zone: "example." }.load() fails error.Error { .. }
+}
