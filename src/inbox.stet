@@ -1,0 +1,90 @@
+// The folder that the resolver drops observations into.
+import io
+import ./observation { Observation }
+
+pub const rejected_folder = "rejected"
+
+// A key set has to fit in a DNS message of 64 KiB, so this is generous.
+const max_file_bytes = 1 << 20
+
+// How long a file may go unwritten before it's taken to have been abandoned halfway.
+pub const time_to_finish = 1m
+
+// How far the resolver's clock may be ahead of ours.
+pub const max_clock_skew = 5m
+
+// `stat` tells whether the file has changed since it was read.
+pub data File { name: Text, stat: io.Stat }
+pub data Accepted { file: File, observation: Observation }
+pub data Rejected { file: File, reason: LogLine }
+
+pub data Batch {
+  accepted: List<Accepted> = [],  // in the order in which they were seen
+  rejected: List<Rejected> = [],
+  has_unfinished: Bool = false,
+}
+
+pub fn Batch.is_empty(self) -> Bool { @accepted.is_empty() and @rejected.is_empty() }
+
+type Verdict = accepted(Observation) | rejected(LogLine) | unfinished | gone
+
+pub fn is_observation(name: Str) -> Bool { name.ends_with(".keys") and not name.starts_with(".") }
+
+// Reads every observation in the folder, and changes nothing.
+pub fn read_batch(folder: io.Folder) -> Batch {
+  var batch = Batch {}
+  for entry in folder.list() {
+    if not is_observation(entry.name) or entry.stat.kind == :folder { continue }
+    file = File { name: entry.name, stat: entry.stat }
+    match examine(folder, file) {
+      :accepted(observation) => batch.accepted.push(Accepted { file, observation })
+      :rejected(reason) => batch.rejected.push(Rejected { file, reason })
+      :unfinished => batch.has_unfinished = true
+      :gone => {}
+    }
+  }
+
+  batch.accepted.sort_by(each => each.observation.seen)
+  batch
+}
+
+fn examine(folder: io.Folder, file: File) -> Verdict {
+  if file.stat.kind != :file { return :rejected("it isn't a regular file") }
+  contents = folder.read(file.name, max_file_bytes) catch e {
+    return match e.reason {
+      :missing => :gone
+      :changed => :unfinished
+      :denied => :rejected("permission to read it was denied")
+      :too_large => :rejected("it's larger than 1 MiB")
+      // Anything else is no fault of the file's.
+      else => fail e
+    }
+  }
+
+  now = Clock.now()
+  parsed = observation.parse(contents) catch e {
+    is_recent = (now - file.stat.modified.moment()).abs() < time_to_finish
+    return if e is :unfinished and is_recent { :unfinished } else { :rejected("{e}") }
+  }
+
+  // Otherwise a hold-down could end before its time had passed.
+  if parsed.seen - now > max_clock_skew { return :rejected("{parsed.seen} is in the future") }
+  :accepted(parsed)
+}
+
+// Deletes the accepted files, and sets the rejected ones aside. One that has changed since it was
+// read is left for the next batch.
+pub fn clear(folder: io.Folder, batch: Batch) {
+  for rejected in batch.rejected {
+    if not is_unchanged(folder, rejected.file) { continue }
+    folder.make_folders(rejected_folder)
+    folder.rename(rejected.file.name, "{rejected_folder}/{rejected.file.name}")
+  }
+
+  // If a power cut brings one back, it's applied again as a late observation, which is harmless.
+  for accepted in batch.accepted {
+    if is_unchanged(folder, accepted.file) { folder.remove(accepted.file.name, durable: false) }
+  }
+}
+
+fn is_unchanged(folder: io.Folder, file: File) -> Bool { folder.stat(file.name) == file.stat }

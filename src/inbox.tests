@@ -1,0 +1,83 @@
+import clock { FakeClock }
+import file_details
+import io
+import system { FakeDisk }
+import tasks
+
+with Fs, Disk, FileInfo, FileControl = FakeDisk.new(), Clock = FakeClock.new()
+
+fn open_inbox() -> io.Folder { io.Folder.open_or_create("in") }
+
+fn seen_in(offset: Duration) -> Text { "seen {Clock.now() + offset}\n257 8 AAE=\nend\n" }
+
+fn accepted_names(batch: Batch) -> List<Text> { batch.accepted.map(each => each.file.name) }
+
+fn reasons(batch: Batch) -> List<Text> { batch.rejected.map(each => each.reason.unquoted()) }
+
+test "observations come in the order in which they were seen, and are then deleted" {
+  folder = open_inbox()
+  folder.save("a.keys", seen_in(-1h))
+  folder.save("b.keys", seen_in(-2h))
+  batch = read_batch(folder)
+  expect accepted_names(batch) == ["b.keys", "a.keys"]
+  clear(folder, batch)
+  expect folder.list_names().is_empty()
+}
+
+test "other names and folders are left alone" {
+  folder = open_inbox()
+  folder.make_folders("old.keys")
+  for name in ["README", ".a.keys", "a.keys.tmp", "old.keys/a.keys"] {
+    folder.save(name, seen_in(0s))
+  }
+
+  batch = read_batch(folder)
+  expect batch.is_empty() and not batch.has_unfinished
+}
+
+test "a file that can't be used is set aside" {
+  folder = open_inbox()
+  folder.save("1.keys", "seen today\nend")
+  folder.save("2.keys", List.filled(max_file_bytes + 1, u8(' ')))
+  folder.save("3.keys", seen_in(0s), mode: 0o200)
+  file_details.make_symlink("1.keys", "in/4.keys")
+  file_details.make_pipe("in/5.keys", 0o600)
+  batch = read_batch(folder)
+  expect reasons(batch) == [
+    "line 1: expected `seen` and an RFC 3339 time",
+    "it's larger than 1 MiB",
+    "permission to read it was denied",
+    "it isn't a regular file",
+    "it isn't a regular file",
+  ]
+
+  clear(folder, batch)
+  expect folder.list_names() == ["rejected"] and folder.list_names("rejected").size == 5
+}
+
+test "an observation from the future is rejected" {
+  folder = open_inbox()
+  folder.save("a.keys", seen_in(5m))
+  folder.save("b.keys", seen_in(5m + 1s))
+  batch = read_batch(folder)
+  expect accepted_names(batch) == ["a.keys"] and reasons(batch)[0].ends_with("is in the future")
+}
+
+test "an unfinished file gets a minute" {
+  folder = open_inbox()
+  folder.save("a.keys", "seen {Clock.now()}\n")
+  _ = tasks.sleep(59s)
+  expect read_batch(folder).is_empty() and read_batch(folder).has_unfinished
+  _ = tasks.sleep(2s)
+  expect reasons(read_batch(folder)) == ["its last line isn't `end`"]
+}
+
+test "a file that was replaced after it was read isn't deleted" {
+  folder = open_inbox()
+  folder.save("a.keys", seen_in(-1h))
+  batch = read_batch(folder)
+  newer = seen_in(0s)
+  folder.save("a.keys", newer)
+  clear(folder, batch)
+  expect folder.read_text("a.keys") == newer
+}
