@@ -1,4 +1,5 @@
 // The state machine of RFC 5011, section 4, for one key.
+import time
 
 pub type Period = Duration where it > 0s, "has to be longer than 0s"
 
@@ -27,6 +28,25 @@ pub type Reason =
   | absent_for_hold_down
   | gap(Duration)
   | absent_from_late_observation
+  | rejected_file
+  | clock_set_back
+
+pub Reason is Shown {
+  fn text(self) -> LogLine {
+    match self {
+      :new_key => "a new key was seen"
+      :hold_down_passed => "it was present for a full hold-down"
+      :absent => "it was absent from an observation"
+      :present_again => "it's present again"
+      :revoke_bit => "its revoke bit is set"
+      :absent_for_hold_down => "it was absent for a full hold-down"
+      :gap(length) => "a gap of {time.format_duration(length)} exceeded the query interval"
+      :absent_from_late_observation => "it was absent from an observation that came late"
+      :rejected_file => "it may have been absent from an observation that was rejected"
+      :clock_set_back => "the clock was set back"
+    }
+  }
+}
 
 // `reason` is none if the key stays as it was.
 pub data Step { state: State, reason: Reason? = none }

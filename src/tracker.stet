@@ -52,6 +52,36 @@ pub fn Tracker.observe(edit self, observation: Observation, policy: Policy) -> L
   changes
 }
 
+// Sends every waiting key back to the start. Its hold-down begins again when it's next seen.
+pub fn Tracker.end_waits(edit self, reason: Reason) -> List<Change> {
+  claim every id: KeyId {
+    spec before = (old self).state_of(id)
+    @state_of(id) == if before is :add_pending(_) { :start } else { before }
+  }
+
+  claim @latest == old @latest
+
+  changes = @keys.filter_map((id, entry) => {
+    if entry.state is not :add_pending(_) { return none }
+    Change { key: entry.key(id), from: entry.state, to: :start, reason }
+  })
+
+  @keys.retain((_, entry) => entry.state is not :add_pending(_))
+  changes
+}
+
+// Accepts observations from after `time` again. No wait survives it, since a wait's times would be
+// from two different clocks.
+pub fn Tracker.rewind(edit self, time: Moment) -> List<Change> {
+  claim every id: KeyId {
+    @state_of(id) is not :add_pending(_)
+      and @state_of(id).is_trusted() == (old self).state_of(id).is_trusted()
+  }
+
+  @latest = time
+  @end_waits(:clock_set_back)
+}
+
 fn add_new_keys(edit keys: Map<KeyId, Entry>, listed: Map<KeyId, Flags>) {
   claim every id: KeyId { state_in(keys, id) == state_in(old keys, id) }
   claim every id, _ in listed { keys.has(id) }

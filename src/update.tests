@@ -1,0 +1,102 @@
+import io
+import system { FakeLog, FileTime }
+import ./inbox { Accepted, File, Rejected }
+import ./observation { Observation }
+import ./samples { day, key, on_day, policy, revoked }
+
+with Log = FakeLog.new()
+
+fn file(name: Str) -> File {
+  modified = FileTime.from_seconds(0)
+  File { name, stat: io.Stat { kind: :file, size: 0, modified, device: 0, inode: 0 } }
+}
+
+fn batch_of(observations: [Observation]) -> Batch {
+  Batch {
+    accepted: observations.map(observation => Accepted { file: file("a.keys"), observation }),
+  }
+}
+
+fn daily(first: Int, last: Int, keys: List<Dnskey>) -> Batch {
+  batch_of(List.filled_by(last - first + 1, at => on_day(first + at, keys)))
+}
+
+fn with_rejected(take batch: Batch) -> Batch {
+  Batch { ..batch, rejected: [Rejected { file: file("bad.keys"), reason: "it's bad" }] }
+}
+
+fn tracker_after(batches: [Batch]) -> Tracker {
+  var tracker = Tracker.new()
+  for batch in batches { apply(edit tracker, batch, day(100), policy) }
+  tracker
+}
+
+fn logged(text: Str) -> Text { Log.lines.filter(line => line.contains(text)).join("\n") }
+
+test "every change of state is logged" {
+  _ = tracker_after([
+    daily(0, 3, [key(1)]),
+    daily(4, 4, []),
+    daily(5, 5, [key(1)]),
+    daily(6, 7, [revoked(1)]),
+    daily(8, 12, []),
+  ])
+  changed = "key changed state key=1034"
+  expect logged("key=") == """
+    info: {changed} from="start" to="add_pending" reason="a new key was seen"
+    info: {changed} from="add_pending" to="valid" reason="it was present for a full hold-down"
+    warn: {changed} from="valid" to="missing" reason="it was absent from an observation"
+    info: {changed} from="missing" to="valid" reason="it's present again"
+    warn: {changed} from="valid" to="revoked" reason="its revoke bit is set" revoked_tag=1162
+    info: {changed} from="revoked" to="removed" reason="it was absent for a full hold-down"
+    """
+}
+
+test "every restart of a hold-down is logged with its reason" {
+  _ = tracker_after([
+    daily(0, 0, [key(1)]),
+    daily(2, 2, [key(1)]),
+    daily(3, 3, []),
+    daily(4, 6, [key(1)]),
+    daily(5, 5, []),
+    daily(7, 7, [key(1)]),
+    with_rejected(Batch {}),
+  ])
+  restarted = `warn: hold-down restarted key=1034 from="add_pending"`
+  expect logged("warn: ") == """
+    {restarted} to="add_pending" reason="a gap of 48h0m0s exceeded the query interval"
+    {restarted} to="start" reason="it was absent from an observation"
+    warn: late observation file="a.keys" seen=2026-01-06T00:00:00.000Z
+    {restarted} to="start" reason="it was absent from an observation that came late"
+    {restarted} to="start" reason="it may have been absent from an observation that was rejected"
+    """
+  expect logged("error: ") == `error: rejected a file file="bad.keys" reason="it's bad"`
+}
+
+test "no wait ends in a batch that has a rejected file, but a revocation still counts" {
+  tracker = tracker_after([
+    daily(0, 3, [key(1), key(2)]),
+    daily(4, 6, [key(1), key(2), key(3)]),
+    with_rejected(daily(7, 20, [key(1), revoked(2), key(3)])),
+  ])
+  expect tracker.state_of(key(1).id) == :valid
+  expect tracker.state_of(key(2).id).is_retired()
+  expect tracker.state_of(key(3).id) == :start
+}
+
+test "after the date was far in the future, waits begin again and the rest is kept" {
+  var tracker = tracker_after([daily(0, 3, [key(1), revoked(2)])])
+  apply(edit tracker, daily(9000, 9000, [key(1), key(3)]), day(9000), policy)
+  apply(edit tracker, daily(4, 4, [key(1), key(2), key(3)]), day(4), policy)
+  expect tracker.state_of(key(1).id) == :valid
+  expect tracker.state_of(key(2).id).is_retired()
+  expect tracker.state_of(key(3).id) == :add_pending(day(4))
+  expect logged("restarted").contains("the clock was set back")
+}
+
+test "a clock that's briefly wrong doesn't end a wait" {
+  var tracker = tracker_after([daily(1, 2, [key(1)])])
+  apply(edit tracker, Batch {}, Moment.epoch(), policy)
+  apply(edit tracker, daily(1, 1, [key(1)]), day(1), policy)
+  expect tracker.state_of(key(1).id) == :add_pending(day(1))
+}
