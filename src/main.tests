@@ -1,4 +1,5 @@
 // These tests run the real main on a simulated machine. A hold-down there is three hours.
+import sim
 import server/scenarios {
   CommandResult, HostProcess, checkpoint, read_file, run_command, start_command, wait, write_file,
 }
@@ -122,6 +123,67 @@ test "an abandoned file is set aside without another event" with scenarios {
     wait(30s)
     expect read_file("in/rejected/half.keys") is not none
     expect process.stderr().contains("hold-down restarted")
+  })
+}
+
+test "whatever fails, the anchors never get ahead of the state, and nothing is lost"
+    with scenarios {
+  on_machine(() => {
+    first = start()
+    observe_hourly(1, [old_key])
+    observe_hourly(3, [old_key, new_key])
+    stop(first)
+    expect anchors() == [old_key]
+
+    // The first ends the new key's hold-down, and the second retires the old key.
+    _ = drop_observation([old_key, new_key])
+    wait(1m)
+    _ = drop_observation([old_key_revoked, new_key])
+    simulate(() => stop(start()))
+    if anchors() != [old_key] {
+      expect anchors() == [new_key]
+      expect (read_file("state/state.json") else "").contains("revoked")
+    }
+
+    _ = start()
+    expect anchors() == [new_key]
+    observe_hourly(5, [old_key, new_key])
+    expect anchors() == [new_key]
+  })
+}
+
+test "whatever fails, a rejected file restarts the hold-down" with scenarios {
+  on_machine(() => {
+    observe_hourly(2, [old_key])
+    write_file("in/bad.keys", "nonsense\nend")
+    observe_hourly(2, [old_key])
+    simulate(() => stop(start()))
+    _ = start()
+    observe_hourly(3, [old_key])
+    expect anchors().is_empty()
+    observe_hourly(1, [old_key])
+    expect anchors() == [old_key]
+  })
+}
+
+test "an observation that arrives at any point of a round is taken" with scenarios {
+  on_machine(() => {
+    observe_hourly(3, [old_key])
+    operation = each(1..=60)
+    (_, dropped) = sim.pause_at_file_operation(
+      operation,
+      1m,
+      () => {
+        process = start()
+        wait(1m)
+        stop(process)
+      },
+      _ => drop_observation([old_key]),
+    )
+
+    // The last choice is past the end, so no operation is left out.
+    if operation == 60 { expect dropped is none }
+    if dropped is some(path) { expect read_file(path) is none and anchors() == [old_key] }
   })
 }
 
