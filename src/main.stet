@@ -31,6 +31,7 @@ Options is cli.Cli {
 claim never uses files except [
   files.read,
   Store.commit,
+  Store.check_anchor_path,
   inbox.clear,
   lock_state,
   io.Folder.open_to_edit,
@@ -63,6 +64,7 @@ fn run(options: Options) -> u8 {
 
   policy = Policy { hold_down: options.hold_down, query_interval: options.query_interval }
   _lock = lock_state(state_folder)
+  store.check_anchor_path()
   daemon.run(inbox_path, store, policy)
   0
 }

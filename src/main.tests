@@ -169,7 +169,7 @@ test "whatever fails, a rejected file restarts the hold-down" with scenarios {
 test "an observation that arrives at any point of a round is taken" with scenarios {
   on_machine(() => {
     observe_hourly(3, [old_key])
-    operation = each(1..=60)
+    operation = each(1..=80)
     (_, dropped) = sim.pause_at_file_operation(
       operation,
       1m,
@@ -182,7 +182,7 @@ test "an observation that arrives at any point of a round is taken" with scenari
     )
 
     // The last choice is past the end, so no operation is left out.
-    if operation == 60 { expect dropped is none }
+    if operation == 80 { expect dropped is none }
     if dropped is some(path) { expect read_file(path) is none and anchors() == [old_key] }
   })
 }

@@ -26,6 +26,14 @@ pub fn Store.load(self) -> Tracker? {
   saved.tracker
 }
 
+data Abandoned {}
+
+// The first anchor file may not be due for a month, which is too late to learn that it can't be
+// written. So this begins a save and abandons it, which leaves the file as it was.
+pub fn Store.check_anchor_path(self) {
+  io.save_with(@anchor_path, _ => fail Abandoned {}) catch Abandoned(_) {}
+}
+
 // Saves the state, and then brings the anchor file into line with it.
 pub fn Store.commit(self, tracker: Tracker) {
   // The anchor file only ever gets what a state that has just been saved calls for.

@@ -82,3 +82,21 @@ test "another zone's state is refused" {
   root_store().commit(trusting([1]))
   expect Store { ..root_store(), zone: "example." }.load() fails error.Error { .. }
 }
+
+test "checking the anchor file's path leaves no trace" {
+  root_store().check_anchor_path()
+  expect io.list_names(".").is_empty()
+
+  Fs.files["anchors"] = copy "old".bytes
+  root_store().check_anchor_path()
+  expect io.list_names(".") == ["anchors"] and Fs.files["anchors"] == "old"
+}
+
+test "an anchor file that couldn't be written is noticed" {
+  io.make_folders("folder")
+  Fs.denied = ["locked"]
+  for path in ["nowhere/anchors", "folder", "locked"] {
+    store = Store { ..root_store(), anchor_path: system.any_path(path) }
+    expect store.check_anchor_path() fails io.Error { .. }
+  }
+}
