@@ -22,3 +22,28 @@
 5. An anchor file with no trusted key is never written. An alarm is raised instead.
 6. A restart or a crash loses no observation, and every hold-down resumes where it left off.
 7. A key's tag is the standard checksum, and its revoke bit is read apart from its other flags.
+
+## Other rules
+- A key is its algorithm and its public key. The anchor file gives it the flags it was last seen with.
+- Only a key with the zone and SEP flags counts as present. The revoke bit counts on any key, even
+  one that's new or waiting, and even if the same set also lists the key without it.
+- Hold-downs are measured by the observations' own times, so one ends only at an observation, and a
+  backlog counts in full. A gap of exactly the query interval is allowed.
+- A changed `--hold-down` applies to waits under way. A changed `--query-interval` applies to later gaps.
+- A revoked key is removed at an observation that lacks it, a hold-down after it was last listed. It
+  stays in the state forever.
+- The files that are waiting are applied in order of time, and the anchor file is then written once.
+  It's also put right at startup, and isn't touched if it's already right.
+- An observation that's no newer than the newest one applied is late. It can revoke a key, or restart
+  the wait of a key that it lacks. It does nothing else, and doesn't undo trust that was already given.
+- A file is rejected whole if it's malformed, unreadable, not a regular file, over 1 MiB, or dated
+  more than five minutes ahead. One with no `end` is first given a minute since it was last written.
+  It replaces any file of the same name in `rejected/`.
+- A rejected file restarts every wait, since it may have lacked the key, and the files that were
+  waiting with it count toward none. A revocation in it counts only if it's mended and dropped again.
+- Folders, and names that begin with a dot, are ignored.
+- If the clock is behind the newest observation by more than the query interval plus five minutes
+  when another arrives, every wait restarts, and new observations aren't taken to be late.
+- The program won't start on a damaged state, another zone's state, a state folder that's in use, or
+  an anchor file that it couldn't write. With no state it starts afresh, and knows of no revocations.
+- A change is logged before it's saved, so after a crash it may be logged twice.
