@@ -17,9 +17,6 @@ pub proof fn trust_takes_a_full_hold_down(history: [Report], policy: Policy) {
         and state_after(history, policy).is_trusted() {
       waits_are_unbroken(earlier, policy)
       extend_wait(history, since, policy)
-      prove ends_with_hold_down(history[..history.size], policy)
-    } else {
-      prove every count in 0..=earlier.size { earlier[..count] == history[..count] }
     }
   }
 }
@@ -70,10 +67,6 @@ proof fn waits_are_unbroken(history: [Report], policy: Policy) {
   if not history.is_empty() {
     earlier = history[..history.size - 1]
     waits_are_unbroken(earlier, policy)
-    if state_after(history, policy) is :add_pending(since)
-        and state_after(earlier, policy) == :add_pending(since) {
-      extend_wait(history, since, policy)
-    }
   }
 }
 

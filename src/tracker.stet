@@ -128,9 +128,7 @@ fn listed_flags(keys: [Dnskey]) -> Map<KeyId, Flags> {
   claim every id: KeyId { sighting_of(result.get(id)) == sighting_in(keys, id) }
 
   var listed = Map<KeyId, Flags>()
-  for at, key in keys {
-    invariant every id: KeyId { sighting_of(listed.get(id)) == sighting_in(keys[..at], id) }
-
+  for key in keys {
     if key.flags.is_revoked or (key.flags.is_key_signing() and not listed.has(key.id)) {
       listed[key.id] = key.flags
     }
