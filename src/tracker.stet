@@ -106,6 +106,17 @@ fn step_keys(
 
   var changes = List<Change>()
   for id, edit entry in keys {
+    // The prover finds this by itself, but only after a long search.
+    invariant every other: KeyId { keys.has(other) == (old keys).has(other) }
+    invariant every other, was in old keys {
+      state_in(keys, other)
+        == if _rest.has(other) {
+          was.state
+        } else {
+          was.state.step(sighting_of(listed.get(other)), seen, latest, policy).state
+        }
+    }
+
     flags = listed.get(id)
     if flags is some(newest) and not newest.is_revoked and seen > latest {
       entry.flags = newest.other_bits
