@@ -1,6 +1,7 @@
 // The state of every key of one zone.
 import json { Json }
 import ./dnskey { Dnskey, Flags, KeyId, OtherBits }
+import ./history { Event, Report, Standing }
 import ./observation { Observation }
 import ./rollover { Policy, Reason, Sighting, State }
 
@@ -23,9 +24,22 @@ pub Tracker is Json
 
 pub data Change { key: Dnskey, from: State, to: State, reason: Reason }
 
-pub fn Tracker.new() -> Tracker { Tracker { latest: Moment.epoch(), keys: Map() } }
+pub fn Tracker.new() -> Tracker {
+  claim every id: KeyId { result.standing(id) == history.outcome([]) }
+
+  Tracker { latest: Moment.epoch(), keys: Map() }
+}
 
 pub fn Tracker.state_of(self, id: KeyId) -> State { state_in(@keys, id) }
+
+pub spec fn Tracker.standing(self, id: KeyId) -> Standing {
+  Standing { state: @state_of(id), latest: @latest }
+}
+
+// What an observation is in the history of one key.
+pub spec fn event_of(observation: Observation, id: KeyId, policy: Policy) -> Event {
+  :observed(Report { seen: observation.seen, sighting: sighting_in(observation.keys, id), policy })
+}
 
 fn state_in(keys: Map<KeyId, Entry>, id: KeyId) -> State { keys.get(id)?.state else :start }
 
@@ -37,12 +51,8 @@ pub fn Entry.key(self, id: KeyId) -> Dnskey {
 pub fn Tracker.observe(edit self, observation: Observation, policy: Policy) -> List<Change> {
   // Every key takes one step, whether or not it's in the observation.
   claim every id: KeyId {
-    @state_of(id)
-      == (old self).state_of(id)
-        .step(sighting_in(observation.keys, id), observation.seen, old @latest, policy).state
+    @standing(id) == (old self).standing(id).after_one(event_of(observation, id, policy))
   }
-
-  claim @latest == max(old @latest, observation.seen)
 
   listed = listed_flags(observation.keys)
   add_new_keys(edit @keys, listed)
@@ -55,11 +65,8 @@ pub fn Tracker.observe(edit self, observation: Observation, policy: Policy) -> L
 // Sends every waiting key back to the start. Its hold-down begins again when it's next seen.
 pub fn Tracker.end_waits(edit self, reason: Reason) -> List<Change> {
   claim every id: KeyId {
-    spec before = (old self).state_of(id)
-    @state_of(id) == if before is :add_pending(_) { :start } else { before }
+    @standing(id) == (old self).standing(id).after_one(:rejected_file)
   }
-
-  claim @latest == old @latest
 
   changes = @keys.filter_map((id, entry) => {
     if entry.state is not :add_pending(_) { return none }
@@ -74,8 +81,7 @@ pub fn Tracker.end_waits(edit self, reason: Reason) -> List<Change> {
 // from two different clocks.
 pub fn Tracker.rewind(edit self, time: Moment) -> List<Change> {
   claim every id: KeyId {
-    @state_of(id) is not :add_pending(_)
-      and @state_of(id).is_trusted() == (old self).state_of(id).is_trusted()
+    @standing(id) == (old self).standing(id).after_one(:clock_set_back(time))
   }
 
   @latest = time
