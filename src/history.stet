@@ -50,10 +50,58 @@ pub proof fn trust_takes_a_full_hold_down(history: [Event]) {
 }
 
 pub proof fn revocation_is_final(history: [Event]) {
-  claim outcome(history).state.is_retired()
-    == any event in history { event is :observed(report) and report.sighting == :revoked }
+  claim outcome(history).state.is_retired() == has_revocation(history)
 
   if not history.is_empty() { revocation_is_final(history[..history.size - 1]) }
+}
+
+pub proof fn only_revocation_ends_trust(before: Standing, events: [Event]) {
+  require before.state.is_trusted()
+  claim before.after(events).state.is_trusted() == not has_revocation(events)
+  claim before.after(events).state.is_retired() == has_revocation(events)
+
+  if not events.is_empty() {
+    only_revocation_ends_trust(before, events[..events.size - 1])
+  }
+}
+
+// Whatever came before, a key that was never revoked is trusted after a hold-down of observations
+// that have it and are on time. Without this, a tracker that trusted nothing would keep the rules.
+pub proof fn a_full_hold_down_gives_trust(past: [Event], run: [Report]) {
+  require not has_revocation(past)
+  require is_steady(run) and run[0].seen > outcome(past).latest
+
+  spec last = run[run.size - 1]
+
+  claim if last.seen - run[0].seen >= last.policy.hold_down {
+    outcome(past + as_events(run)).state.is_trusted()
+  }
+
+  revocation_is_final(past)
+  if outcome(past).state is :add_pending(since) { waits_are_unbroken(past, since) }
+  steady_runs_count(outcome(past), run)
+  histories_join(outcome([]), past, as_events(run))
+}
+
+// So what's proved of each batch, or of each run of the program, holds for them all together.
+pub proof fn histories_join(before: Standing, first: [Event], second: [Event]) {
+  claim before.after(first).after(second) == before.after(first + second)
+
+  if not second.is_empty() { histories_join(before, first, second[..second.size - 1]) }
+}
+
+spec fn has_revocation(history: [Event]) -> Bool {
+  any event in history { event is :observed(report) and report.sighting == :revoked }
+}
+
+spec fn as_events(run: [Report]) -> [Event] { run.map(report => Event.observed(report)) }
+
+spec fn is_steady(run: [Report]) -> Bool {
+  run.size > 0
+    and (every report in run { report.sighting == :present })
+    and every at in 1..run.size {
+      0s < run[at].seen - run[at - 1].seen <= run[at].policy.query_interval
+    }
 }
 
 spec fn ends_with_hold_down(history: [Event]) -> Bool {
@@ -150,4 +198,22 @@ proof fn extend_wait(history: [Event], start: Int, since: Moment) {
     and last.seen - outcome(earlier).latest <= last.policy.query_interval
 
   claim is_wait(history, start, since)
+}
+
+proof fn steady_runs_count(before: Standing, run: [Report]) {
+  require is_steady(run) and run[0].seen > before.latest
+  require not before.state.is_retired()
+  require if before.state is :add_pending(since) { since <= before.latest }
+
+  spec now = before.after(as_events(run))
+  spec last = run[run.size - 1]
+
+  claim now.latest == last.seen
+  claim now.state.is_trusted()
+    or (now.state is :add_pending(since)
+      and since <= run[0].seen
+      and last.seen - run[0].seen < last.policy.hold_down)
+
+  prove as_events(run)[..run.size - 1] == as_events(run[..run.size - 1])
+  if run.size > 1 { steady_runs_count(before, run[..run.size - 1]) }
 }

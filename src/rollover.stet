@@ -81,9 +81,19 @@ pub fn State.step(self, sighting: Sighting, seen: Moment, latest: Moment, policy
         and seen - since >= policy.hold_down)
   }
 
+  // A new key begins to wait as soon as it's seen.
+  claim if self == :start and sighting == :present and seen > latest {
+    result.state == :add_pending(seen)
+  }
+
   // A gap restarts the wait.
   claim if self is :add_pending(_) and sighting == :present {
     if seen - latest > policy.query_interval { result.state == :add_pending(seen) }
+  }
+
+  // A trusted key is noted as missing for as long as the newest observation lacks it.
+  claim if @is_trusted() and sighting != :revoked {
+    (result.state == :missing) == if seen > latest { sighting == :absent } else { self == :missing }
   }
 
   // Only a revoked key's last sighting changes without a reason to log.
