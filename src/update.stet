@@ -1,11 +1,41 @@
 // Applies a batch of files to the tracker, and logs all that happens to its keys.
 import logging
-import ./dnskey { Dnskey, Flags }
-import ./inbox { Batch }
+import ./dnskey { Dnskey, Flags, KeyId }
+import ./history { Event }
+import ./inbox { Accepted, Batch }
 import ./rollover { Policy }
-import ./tracker { Change, Tracker }
+import ./tracker { Change, Tracker, event_of }
 
 pub fn apply(edit tracker: Tracker, batch: Batch, now: Moment, policy: Policy) {
+  // Every key goes through all of the batch's events, so the rules in history.stet hold for it.
+  claim every id: KeyId {
+    tracker.standing(id)
+      == (old tracker).standing(id).after(events_of(batch, id, old tracker.latest, now, policy))
+  }
+
+  // These are the harms, stated without the state machine. No revocation is missed or forgotten,
+  // however late it comes, and a key loses its trust in no other way.
+  claim every id: KeyId {
+    spec was = (old tracker).state_of(id)
+    tracker.state_of(id).is_retired() == (was.is_retired() or revokes(batch.accepted, id))
+      and if was.is_trusted() and not revokes(batch.accepted, id) {
+        tracker.state_of(id).is_trusted()
+      }
+  }
+
+  // No wait goes on past a file that lacks the key.
+  claim every id: KeyId {
+    if tracker.state_of(id) is :add_pending(since) { is_listed_since(batch.accepted, id, since) }
+  }
+
+  // A rejected file may have lacked any key, so no key gains trust or goes on waiting.
+  claim if not batch.rejected.is_empty() {
+    every id: KeyId {
+      tracker.state_of(id) is not :add_pending(_)
+        and if tracker.state_of(id).is_trusted() { (old tracker).state_of(id).is_trusted() }
+    }
+  }
+
   for rejected in batch.rejected {
     logging.error("rejected a file", [
       ("file", "{rejected.file.name}"),
@@ -23,14 +53,72 @@ pub fn apply(edit tracker: Tracker, batch: Batch, now: Moment, policy: Policy) {
   // A rejected file may have been seen at any time, so no wait can span any part of its batch.
   has_rejected = not batch.rejected.is_empty()
   if has_rejected { log_changes(tracker.end_waits(:rejected_file)) }
-  for accepted in batch.accepted {
+  spec opened = tracker
+  for at, accepted in batch.accepted {
+    invariant every id: KeyId {
+      tracker.standing(id)
+        == opened.standing(id).after(file_events(batch.accepted[..at], has_rejected, id, policy))
+    }
+
+    invariant every file in batch.accepted[..at] { file.observation.seen <= tracker.latest }
+    invariant every id: KeyId {
+      if tracker.state_of(id) is :add_pending(since) {
+        is_listed_since(batch.accepted[..at], id, since)
+      }
+    }
+
     log_observation(accepted, tracker.latest)
     log_changes(tracker.observe(accepted.observation, policy))
     if has_rejected { log_changes(tracker.end_waits(:rejected_file)) }
   }
+
+  prove every id: KeyId {
+    tracker.standing(id)
+      == (old tracker).standing(id).after(events_of(batch, id, old tracker.latest, now, policy))
+  } by {
+    history.histories_join(
+      (old tracker).standing(id),
+      opening_events(batch, old tracker.latest, now, policy),
+      file_events(batch.accepted, has_rejected, id, policy),
+    )
+  }
 }
 
-fn log_observation(accepted: inbox.Accepted, latest: Moment) {
+// What a batch adds to the history of one key. `latest` is the newest observation before it.
+spec fn events_of(batch: Batch, id: KeyId, latest: Moment, now: Moment, policy: Policy) -> [Event] {
+  opening_events(batch, latest, now, policy)
+    + file_events(batch.accepted, batch.rejected.size > 0, id, policy)
+}
+
+spec fn opening_events(batch: Batch, latest: Moment, now: Moment, policy: Policy) -> [Event] {
+  is_set_back = batch.accepted.size > 0 and latest - now > policy.query_interval + 5m
+  event_if(is_set_back, :clock_set_back(now - policy.query_interval))
+    + event_if(batch.rejected.size > 0, :rejected_file)
+}
+
+spec fn file_events(files: [Accepted], has_rejected: Bool, id: KeyId, policy: Policy) -> [Event] {
+  files.flat_map(
+    file => [event_of(file.observation, id, policy)] + event_if(has_rejected, :rejected_file)
+  )
+}
+
+spec fn event_if(has_happened: Bool, event: Event) -> [Event] {
+  if has_happened { [event] } else { [] }
+}
+
+pub spec fn revokes(files: [Accepted], id: KeyId) -> Bool {
+  any file in files {
+    any key in file.observation.keys { key.id == id and key.flags.is_revoked }
+  }
+}
+
+spec fn is_listed_since(files: [Accepted], id: KeyId, since: Moment) -> Bool {
+  every file in files {
+    file.observation.seen < since or any key in file.observation.keys { key.id == id }
+  }
+}
+
+fn log_observation(accepted: Accepted, latest: Moment) {
   seen = accepted.observation.seen
   fields: List<(LogLine, LogLine)> = [("file", "{accepted.file.name}"), ("seen", "{seen}")]
   if seen > latest {
