@@ -4,6 +4,7 @@ import file_watch
 import io
 import logging
 import tasks
+import ./dnskey { KeyId }
 import ./inbox
 import ./rollover { Policy }
 import ./store { Store }
@@ -16,10 +17,52 @@ const recheck_interval = 10s
 // Runs until it's canceled or a file operation fails. It's safe to kill at any point, because an
 // observation is only deleted once the state has been saved.
 pub fn run(inbox_path: Path, store: Store, policy: Policy) {
+  // There's one tracker. It begins as the one that was saved, and only batches change it.
+  claim Store.load.calls.size <= 1
+  claim before update.apply(tracker) {
+    if update.apply called {
+      last update.apply(previous) returned _ and identical(previous, tracker)
+    } else {
+      last Store.load returned saved and identical(tracker, saved else Tracker.new())
+    }
+  }
+
+  claim before Store.commit(_, tracker) {
+    last update.apply(updated) returned _ and identical(updated, tracker)
+  }
+
+  claim before Store.load(source) { identical(source, store) }
+  claim before Store.commit(target) { identical(target, store) }
+
+  // Each batch is applied as it was read, with the true time and the operator's settings.
+  claim before update.apply(_, batch, now, settings) {
+    last inbox.read_batch returned found
+      and identical(found, batch)
+      and last Clock.now returned time
+      and time == now
+      and settings == policy
+  }
+
+  // No revocation that was loaded or read is missing from a state that's saved.
+  claim before Store.commit(_, tracker) {
+    every id: KeyId {
+      if was_revoked(id) { tracker.state_of(id).is_retired() }
+    }
+  }
+
+  // A file is only cleared away once its batch has been applied and the state saved.
   claim before inbox.clear(_, batch) {
     last update.apply(batch: applied) returned _
       and identical(applied, batch)
       and after update.apply returned _ { Store.commit returned _ }
+  }
+
+  // It never sits idle with the anchor file unchecked, or with a batch that it hasn't dealt with.
+  claim before wait_for_change {
+    Store.commit returned _
+      and last inbox.read_batch returned batch
+      and (batch.is_empty()
+        or (last inbox.clear(_, cleared) returned _ and identical(cleared, batch)))
   }
 
   // The watch begins before the first listing, so that no file can arrive unseen between the two.
@@ -41,6 +84,11 @@ pub fn run(inbox_path: Path, store: Store, policy: Policy) {
     wait_for_change(edit watch, if batch.has_unfinished { recheck_interval } else { forever })
     if tasks.is_canceled() { return }
   }
+}
+
+spec fn was_revoked(id: KeyId) -> Bool {
+  (any Store.load returned some(saved) { saved.state_of(id).is_retired() })
+    or any inbox.read_batch returned batch { update.revokes(batch.accepted, id) }
 }
 
 fn load(store: Store) -> Tracker {

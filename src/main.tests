@@ -1,7 +1,8 @@
 // These tests run the real main on a simulated machine. A hold-down there is three hours.
 import sim
 import server/scenarios {
-  CommandResult, HostProcess, checkpoint, read_file, run_command, start_command, wait, write_file,
+  CommandResult, HostProcess, checkpoint, move_clock, read_file, run_command, start_command, wait,
+  write_file,
 }
 
 const paths = "--observations in --state state --anchors anchors"
@@ -87,6 +88,20 @@ test "a restart resumes a hold-down, and catches up on what came meanwhile" with
     expect anchors().is_empty()
     _ = start()
     expect anchors() == [old_key]
+  })
+}
+
+test "however long it was stopped, it remembers what was trusted and what was revoked"
+    with scenarios {
+  on_machine(() => {
+    first = start()
+    observe_hourly(4, [old_key, new_key])
+    observe_hourly(1, [old_key_revoked, new_key])
+    stop(first)
+    move_clock(24h * 366 * each(1, 11, 100))
+    _ = start()
+    observe_hourly(5, [old_key])
+    expect anchors() == [new_key]
   })
 }
 

@@ -14,6 +14,24 @@ Saved is Json { is_saved = true }
 // Returns none if nothing has been saved yet. A damaged file is an error, because starting afresh
 // would forget which keys were revoked.
 pub fn Store.load(self) -> Tracker? {
+  // Only a missing file counts as no state, and any tracker is the one that the file held.
+  claim never uses files except [io.read]
+  claim before io.read(path) { path == @state_path }
+  claim io.read.calls.size == 1
+  claim (succeeds and result is none) == io.read failed io.Error { reason: :missing, .. }
+  claim if succeeds and result is some(tracker) {
+    any json.decode_saved<Saved>(contents) returned saved {
+      io.read returned contents and saved.zone == @zone and identical(saved.tracker, tracker)
+    }
+  }
+
+  // Whatever `save_state` wrote for this zone is accepted, and gives back the same tracker.
+  claim every io.read(_) returned contents {
+    every tracker: Tracker {
+      if json.spells(contents, Saved { zone: @zone, tracker }) { succeeds and result == tracker }
+    }
+  }
+
   contents = io.read(@state_path) catch io.Error { reason: :missing, .. } { return none }
   saved = json.decode_saved<Saved>(contents) catch e {
     fail error.other("{@state_path.display()} is damaged: {e}")
@@ -59,6 +77,11 @@ pub fn Store.commit(self, tracker: Tracker) {
 }
 
 fn Store.save_state(self, tracker: Tracker) {
+  claim never uses files except [io.save]
+  claim before io.save(path, contents, durable) {
+    path == @state_path and json.spells(contents, Saved { zone: @zone, tracker }) and durable
+  }
+
   claim if succeeds {
     io.save(@state_path, json.encode(Saved { zone: @zone, tracker }).bytes, true) returned _
   }
