@@ -21,10 +21,15 @@ fn is_label(label: Str) -> Bool {
 pub fn render(zone: Zone, tracker: Tracker) -> Text? {
   claim (result is none) == every _, entry in tracker.keys { not entry.state.is_trusted() }
 
+  // The file ends with the trusted keys' records, and no record is made for any other key.
+  claim if result is some(text) { text.ends_with(records(zone, trusted_keys(tracker))) }
+  claim before record(_, key) {
+    tracker.state_of(key.id).is_trusted() and not key.flags.is_revoked
+  }
+
   trusted = trusted_keys(tracker)
   if trusted.is_empty() { return none }
-  records = trusted.map(key => record(zone, key))
-  "; Written by holddown. Edits will be lost.\n{states(tracker)}{records.join("")}"
+  "; Written by holddown. Edits will be lost.\n{states(tracker)}{records(zone, trusted)}"
 }
 
 fn trusted_keys(tracker: Tracker) -> List<Dnskey> {
@@ -43,6 +48,8 @@ fn trusted_keys(tracker: Tracker) -> List<Dnskey> {
 
   trusted
 }
+
+fn records(zone: Zone, keys: [Dnskey]) -> Text { keys.map(key => record(zone, key)).join("") }
 
 fn record(zone: Zone, key: Dnskey) -> Text {
   fields = "{key.flags.bits()} {dnskey.protocol} {key.id.algorithm}"

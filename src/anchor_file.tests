@@ -1,3 +1,5 @@
+import ./dnskey { Flags }
+import ./observation
 import ./samples { key, on_day, policy, revoked }
 
 test "valid and missing keys get records, and the others only get comments" {
@@ -26,6 +28,33 @@ test "there's no file without a trusted key" {
   expect render(".", tracker) is none
   _ = tracker.observe(on_day(0, [key(1), revoked(2)]), policy)
   expect render(".", tracker) is none
+}
+
+// Reads the records as a resolver would, skipping the comments.
+fn keys_in(text: Str) -> List<Dnskey> {
+  lines = text.lines().filter(line => not line.starts_with(";")).map(line => {
+    ["example.", "IN", "DNSKEY", flags, "3", algorithm, public_key, ";", ..] = line.words()
+        .list() else {
+      panic("{line} isn't a record")
+    }
+
+    "{flags} {algorithm} {public_key}\n"
+  })
+
+  observation.parse("seen 2026-01-01T00:00:00Z\n{lines.join("")}end").keys
+}
+
+test "whatever the state, the file reads back as just the trusted keys" (tracker: Tracker) {
+  var trusted = List<Dnskey>()
+  for id, entry in tracker.keys {
+    if entry.state is :valid | :missing {
+      trusted.push(Dnskey { flags: Flags.parse(entry.flags), id })
+    }
+  }
+
+  text = render("example.", tracker)
+  expect (text is none) == trusted.is_empty()
+  expect keys_in(text else "") == trusted
 }
 
 test "a zone's name can't break the file's syntax" {

@@ -49,6 +49,8 @@ data Abandoned {}
 // The first anchor file may not be due for a month, which is too late to learn that it can't be
 // written. So this begins a save and abandons it, which leaves the file as it was.
 pub fn Store.check_anchor_path(self) {
+  claim never uses files except [io.save_with]
+
   io.save_with(@anchor_path, _ => fail Abandoned {}) catch Abandoned(_) {}
 }
 
@@ -59,6 +61,11 @@ pub fn Store.commit(self, tracker: Tracker) {
     Store.save_state(_, tracker) returned _ and anchor_file.render(@zone, tracker) == text
   }
 
+  claim before Store.save_state(store, saved) {
+    identical(store, self) and identical(saved, tracker)
+  }
+
+  claim before Store.replace_anchors(store) { identical(store, self) }
   claim never uses files except [Store.save_state, Store.replace_anchors]
 
   // Whenever it succeeds, there's either an up-to-date anchor file or an alarm.
@@ -69,6 +76,11 @@ pub fn Store.commit(self, tracker: Tracker) {
     } else {
       raise_alarm called
     }
+  }
+
+  // There's no false alarm.
+  claim before raise_alarm {
+    every _, entry in tracker.keys { not entry.state.is_trusted() }
   }
 
   @save_state(tracker)
@@ -91,7 +103,16 @@ fn Store.save_state(self, tracker: Tracker) {
 
 // An unchanged file is left alone, since a resolver may reload whenever it's replaced.
 fn Store.replace_anchors(self, text: Str) {
-  claim before io.save(_, contents) { contents == text.bytes }
+  proved require not text.is_empty()
+  claim never uses files except [io.read, io.save]
+  claim before io.read(path) { path == @anchor_path }
+  claim before io.save(path, contents, durable) {
+    path == @anchor_path and contents == text.bytes and durable
+  }
+
+  claim if succeeds {
+    io.save returned _ or any io.read returned found { found == text.bytes }
+  }
 
   current = io.read(@anchor_path) catch io.Error { reason: :missing, .. } { [] }
   if current == text.bytes { return }
@@ -100,6 +121,8 @@ fn Store.replace_anchors(self, text: Str) {
 }
 
 fn raise_alarm(zone: Zone) {
+  claim logging.error called
+
   logging.error("ALARM: no key is trusted, so the anchor file was left as it is", [
     ("zone", "{zone}"),
   ])
