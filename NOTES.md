@@ -39,6 +39,8 @@
 - A file is rejected whole if it's malformed, unreadable, not a regular file, over 1 MiB, or dated
   more than five minutes ahead. One with no `end` is first given a minute since it was last written.
   It replaces any file of the same name in `rejected/`.
+- While a file is unfinished, any that was written in the last minute waits for it, along with those
+  that were seen after that one. So even a revocation can be held up for a little over a minute.
 - A rejected file restarts every wait, since it may have lacked the key, and the files that were
   waiting with it count toward none. A revocation in it counts only if it's mended and dropped again.
 - Folders, and names that begin with a dot, are ignored.

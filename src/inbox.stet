@@ -30,8 +30,9 @@ type Verdict = accepted(Observation) | rejected(LogLine) | unfinished | gone
 
 pub fn is_observation(name: Str) -> Bool { name.ends_with(".keys") and not name.starts_with(".") }
 
-// Reads every observation in the folder, and changes nothing.
+// Reads the observations in the folder, and changes nothing.
 pub fn read_batch(folder: io.Folder) -> Batch {
+  started = Clock.now()
   var batch = Batch {}
   for entry in folder.list() {
     if not is_observation(entry.name) or entry.stat.kind == :folder { continue }
@@ -45,7 +46,19 @@ pub fn read_batch(folder: io.Folder) -> Batch {
   }
 
   batch.accepted.sort_by(each => each.observation.seen)
+
+  // An unfinished file may lack a key whose hold-down a newer one would end, so the newer ones wait
+  // for as long as it has to finish. Beside a rejected file they needn't, since they can't end one.
+  if batch.has_unfinished and batch.rejected.is_empty() {
+    first_recent = batch.accepted.find_where(each => each.file.is_recent(started))
+    if first_recent is some(at) { batch.accepted.truncate(at) }
+  }
+
   batch
+}
+
+fn File.is_recent(self, now: Moment) -> Bool {
+  (now - @stat.modified.moment()).abs() < time_to_finish
 }
 
 fn examine(folder: io.Folder, file: File) -> Verdict {
@@ -63,8 +76,7 @@ fn examine(folder: io.Folder, file: File) -> Verdict {
 
   now = Clock.now()
   parsed = observation.parse(contents) catch e {
-    is_recent = (now - file.stat.modified.moment()).abs() < time_to_finish
-    return if e is :unfinished and is_recent { :unfinished } else { :rejected("{e}") }
+    return if e is :unfinished and file.is_recent(now) { :unfinished } else { :rejected("{e}") }
   }
 
   // Otherwise a hold-down could end before its time had passed.

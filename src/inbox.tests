@@ -72,6 +72,19 @@ test "an unfinished file gets a minute" {
   expect reasons(read_batch(folder)) == ["its last line isn't `end`"]
 }
 
+test "recent files wait for an unfinished one, and so do those that were seen after them" {
+  folder = open_inbox()
+  folder.save("first.keys", seen_in(-3h))
+  folder.save("third.keys", seen_in(-1h))
+  _ = tasks.sleep(61s)
+  folder.save("half.keys", "")
+  folder.save("second.keys", seen_in(-2h))
+  expect accepted_names(read_batch(folder)) == ["first.keys"]
+
+  folder.save("bad.keys", "nonsense\nend")
+  expect accepted_names(read_batch(folder)) == ["first.keys", "second.keys", "third.keys"]
+}
+
 test "a file that was replaced after it was read isn't deleted" {
   folder = open_inbox()
   folder.save("a.keys", seen_in(-1h))

@@ -141,6 +141,39 @@ test "an abandoned file is set aside without another event" with scenarios {
   })
 }
 
+test "a hold-down doesn't end ahead of a half-written file that may lack the key" with scenarios {
+  on_machine(() => {
+    _ = start()
+    observe_hourly(3, [old_key])
+    half = "seen {date() - 1m}\n"
+    write_file("in/half.keys", half)
+    wait(5s)
+    path = drop_observation([old_key])
+    wait(5s)
+
+    ending = each("", "end\n", "{old_key}\nend\n")
+    if not ending.is_empty() { write_file("in/half.keys", half + ending) }
+    wait(2m)
+    expect read_file(path) is none
+    expect anchors().has(old_key) == ending.contains(old_key)
+  })
+}
+
+test "a file that's never finished holds up a revocation for little over a minute" with scenarios {
+  on_machine(() => {
+    _ = start()
+    observe_hourly(4, [old_key, new_key])
+    write_file("in/half.keys", "")
+    _ = drop_observation([old_key_revoked, new_key])
+    for _ in 0..15 {
+      write_file("in/half.keys", "seen {date()}\n")
+      wait(5s)
+    }
+
+    expect anchors() == [new_key]
+  })
+}
+
 test "whatever fails, the anchors never get ahead of the state, and nothing is lost"
     with scenarios {
   on_machine(() => {
