@@ -32,6 +32,39 @@ pub fn is_observation(name: Str) -> Bool { name.ends_with(".keys") and not name.
 
 // Reads the observations in the folder, and changes nothing.
 pub fn read_batch(folder: io.Folder) -> Batch {
+  claim never uses files except [files.read]
+  claim if succeeds { is_in_order(result.accepted) }
+
+  // It examines the *.keys files, and nothing else.
+  claim before examine(_, file) { is_observation(file.name) }
+  claim if succeeds {
+    after io.Folder.list returned entries {
+      every entry in entries {
+        if is_observation(entry.name) and entry.stat.kind != :folder {
+          examine(_, File { name: entry.name, stat: entry.stat }) returned _
+        }
+      }
+    }
+  }
+
+  // Each observation is what `examine` made of its file. None is left out, unless some file is
+  // unfinished, and a rejection never is.
+  claim if succeeds {
+    every each in result.accepted { examine(_, each.file) returned :accepted(each.observation) }
+  }
+
+  claim if succeeds {
+    every examine(_, file) returned verdict {
+      match verdict {
+        :accepted(observation) =>
+          result.has_unfinished or result.accepted.has(Accepted { file, observation })
+        :rejected(_) => result.rejected.size > 0
+        :unfinished => result.has_unfinished
+        :gone => true
+      }
+    }
+  }
+
   started = Clock.now()
   var batch = Batch {}
   for entry in folder.list() {
@@ -57,11 +90,24 @@ pub fn read_batch(folder: io.Folder) -> Batch {
   batch
 }
 
+spec fn is_in_order(files: [Accepted]) -> Bool {
+  every at in 1..files.size { files[at - 1].observation.seen <= files[at].observation.seen }
+}
+
 fn File.is_recent(self, now: Moment) -> Bool {
   (now - @stat.modified.moment()).abs() < time_to_finish
 }
 
 fn examine(folder: io.Folder, file: File) -> Verdict {
+  // An observation is what the file held, and is at most five minutes ahead of the clock.
+  claim if succeeds and result is :accepted(accepted) {
+    (any observation.parse(contents) returned parsed {
+      parsed == accepted and io.Folder.read(_, file.name) returned contents
+    })
+      and last Clock.now returned now
+      and accepted.seen - now <= 5m
+  }
+
   if file.stat.kind != :file { return :rejected("it isn't a regular file") }
   contents = folder.read(file.name, max_file_bytes) catch e {
     return match e.reason {
@@ -87,6 +133,21 @@ fn examine(folder: io.Folder, file: File) -> Verdict {
 // Deletes the accepted files, and sets the rejected ones aside. One that has changed since it was
 // read is left for the next batch.
 pub fn clear(folder: io.Folder, batch: Batch) {
+  claim never uses files except [
+    files.read,
+    io.Folder.remove,
+    io.Folder.rename,
+    io.Folder.make_folders,
+  ]
+  claim before io.Folder.remove(_, name) {
+    any each in batch.accepted { each.file.name == name and is_as_read(each.file) }
+  }
+
+  claim before io.Folder.rename(_, name, destination) {
+    destination == "rejected/{name}"
+      and any each in batch.rejected { each.file.name == name and is_as_read(each.file) }
+  }
+
   for rejected in batch.rejected {
     if not is_unchanged(folder, rejected.file) { continue }
     folder.make_folders(rejected_folder)
@@ -100,3 +161,7 @@ pub fn clear(folder: io.Folder, batch: Batch) {
 }
 
 fn is_unchanged(folder: io.Folder, file: File) -> Bool { folder.stat(file.name) == file.stat }
+
+spec fn is_as_read(file: File) -> Bool {
+  last io.Folder.stat(_, name) returned stat and name == file.name and stat == file.stat
+}

@@ -63,6 +63,12 @@ test "an observation from the future is rejected" {
   expect accepted_names(batch) == ["a.keys"] and reasons(batch)[0].ends_with("is in the future")
 }
 
+test "a file of the largest size is accepted" {
+  folder = open_inbox()
+  folder.save("a.keys", seen_in(0s).pad_end(1 << 20))
+  expect accepted_names(read_batch(folder)) == ["a.keys"]
+}
+
 test "an unfinished file gets a minute" {
   folder = open_inbox()
   folder.save("a.keys", "seen {Clock.now()}\n")
@@ -85,9 +91,17 @@ test "recent files wait for an unfinished one, and so do those that were seen af
   expect accepted_names(read_batch(folder)) == ["first.keys", "second.keys", "third.keys"]
 }
 
-test "a file that was replaced after it was read isn't deleted" {
+test "a file that's gone by the time it's read isn't held against any key" {
   folder = open_inbox()
-  folder.save("a.keys", seen_in(-1h))
+  folder.save("a.keys", seen_in(0s))
+  file = File { name: "a.keys", stat: folder.list()[0].stat }
+  folder.remove("a.keys")
+  expect examine(folder, file) is :gone
+}
+
+test "a file that was replaced after it was read isn't deleted or set aside" {
+  folder = open_inbox()
+  folder.save("a.keys", each(seen_in(-1h), "nonsense\nend"))
   batch = read_batch(folder)
   newer = seen_in(0s)
   folder.save("a.keys", newer)
