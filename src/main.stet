@@ -37,6 +37,19 @@ claim never uses files except [
   io.Folder.open_to_edit,
 ]
 
+// The daemon's claims cover every save and every deletion, since nothing else makes one.
+claim never uses Store.commit except [daemon.run]
+claim never uses inbox.clear except [daemon.run]
+
+// It runs once, under the lock, with the zone and the periods that the operator gave.
+claim before daemon.run(_, store, policy) {
+  daemon.run never called and lock_state returned _ and any cli.read<Options> returned options {
+    store.zone == options.zone
+      and policy.hold_down == options.hold_down
+      and policy.query_interval == options.query_interval
+  }
+}
+
 // The system releases the lock however this process ends, so it's never left stale.
 fn lock_state(folder: Path) -> io.Lock {
   io.make_folders(folder)

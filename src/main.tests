@@ -119,6 +119,57 @@ test "a gap restarts a hold-down, even across a restart" with scenarios {
   })
 }
 
+test "a changed hold-down applies to a wait that's under way" with scenarios {
+  on_machine(() => {
+    first = start()
+    observe_hourly(2, [old_key])
+    stop(first)
+    hours = each(2, 5)
+    _ = start_command(arguments.replace("3h", "{hours}h"))
+    observe_hourly(hours - 2, [old_key])
+    expect anchors().is_empty()
+    observe_hourly(1, [old_key])
+    expect anchors() == [old_key]
+  })
+}
+
+test "a changed query interval applies only to later gaps" with scenarios {
+  on_machine(() => {
+    first = start()
+    observe_hourly(3, [old_key])
+    stop(first)
+    (interval, is_trusted) = each(("61m", true), ("59m", false))
+    _ = start_command(arguments.replace("70m", interval))
+    observe_hourly(1, [old_key])
+    expect anchors().has(old_key) == is_trusted
+  })
+}
+
+test "the anchor file is for the zone that was named, and no other zone gets its keys"
+    with scenarios {
+  on_machine(() => {
+    process = start_command("{arguments} --zone example.")
+    observe_hourly(4, [old_key])
+    stop(process)
+    expect run_command(arguments).exit_code == 1
+    expect (read_file("anchors") else "").ends_with(
+      "\nexample. IN DNSKEY 257 3 8 AAE= ; key 1034\n"
+    )
+  })
+}
+
+test "a clock that's set back restarts a wait, and brings no revoked key back" with scenarios {
+  on_machine(() => {
+    _ = start()
+    observe_hourly(3, [old_key_revoked, new_key])
+    move_clock(-24h)
+    observe_hourly(3, [old_key, new_key])
+    expect anchors().is_empty()
+    observe_hourly(1, [old_key, new_key])
+    expect anchors() == [new_key]
+  })
+}
+
 test "a key that's revoked in the same backlog never reaches the anchor file" with scenarios {
   on_machine(() => {
     observe_hourly(4, [old_key])
