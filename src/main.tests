@@ -1,8 +1,8 @@
 // These tests run the real main on a simulated machine. A hold-down there is three hours.
 import sim
 import server/scenarios {
-  CommandResult, HostProcess, checkpoint, move_clock, read_file, run_command, start_command, wait,
-  write_file,
+  CommandResult, HostProcess, checkpoint, move_clock, power_loss, read_file, run_command,
+  start_command, wait, write_file,
 }
 
 const paths = "--observations in --state state --anchors anchors"
@@ -321,6 +321,97 @@ test "a wrong command line is refused" with scenarios {
     for anchor_path in ["in/root.keys", "state/state.json"] {
       result = run_command(arguments.replace("--anchors anchors", "--anchors {anchor_path}"))
       expect result.exit_code == 2 and result.stderr.contains("--anchors can't be")
+    }
+  })
+}
+
+// What a generated file says about a key. A revocation ends its story, so it's the rarest.
+type Roll = Int where 0 <= it < 12
+type Hours = Int where 1 <= it <= 4
+
+type Action =
+  | observe_for_hours(count: Hours, first: Roll, second: Roll)
+  | observe_late(minutes_ago: u8, first: Roll, second: Roll)
+  | drop_bad_file
+  | miss_a_query
+  | restart
+  | lose_power
+
+type Actions = List<Action> where it.size <= 10
+
+// One key, by the words of SPEC.md and NOTES.md. `streak` is when it has been seen without a break.
+data ModelKey {
+  bytes: Text,
+  streak: List<Moment> = [],
+  has_waited: Bool = false,
+  is_revoked: Bool = false,
+}
+
+// Returns the key's line in the observation, which may be blank.
+fn ModelKey.see(edit self, roll: Roll, seen: Moment, is_late: Bool) -> Text {
+  if roll == 7 {
+    @is_revoked = true
+    return "385 8 {@bytes}"
+  }
+
+  if roll >= 9 {
+    if @streak.any(time => time <= seen) { @streak.clear() }
+    return if roll == 9 { "256 8 {@bytes}" } else { "" }
+  }
+
+  if not is_late {
+    if @streak.last() is some(previous) and seen - previous > 70m { @streak.clear() }
+    @streak.push(seen)
+    if seen - @streak[0] >= 3h { @has_waited = true }
+  }
+
+  "257 8 {@bytes}"
+}
+
+data Model { keys: List<ModelKey>, newest: Moment = Moment.epoch(), anchors: List<Text> = [] }
+
+fn Model.observe(edit self, seen: Moment, first: Roll, second: Roll) {
+  is_late = seen <= @newest
+  lines = [@keys[0].see(first, seen, is_late), @keys[1].see(second, seen, is_late)]
+  write_file("in/{date().ms()}.keys", "seen {seen}\n{lines.join("\n")}\nend\n")
+  wait(1s)
+
+  @newest = max(@newest, seen)
+  trusted = @keys.filter(key => key.has_waited and not key.is_revoked)
+  if not trusted.is_empty() { @anchors = trusted.map(key => "257 8 {key.bytes}") }
+  expect anchors().sorted() == @anchors
+}
+
+test "the anchor file agrees with a plain model, whatever happens" (actions: Actions)
+    with scenarios {
+  on_machine(() => {
+    var model = Model { keys: [ModelKey { bytes: "AAE=" }, ModelKey { bytes: "AAI=" }] }
+    var process = start()
+
+    // The last action shows what was left of each wait, and which keys are still remembered.
+    for action in actions + [:observe_for_hours(4, 0, 0)] {
+      match action {
+        :observe_for_hours(count, first, second) => for _ in 0..count {
+          wait(1h)
+          model.observe(date(), first, second)
+        }
+        :observe_late(minutes_ago, first, second) =>
+          model.observe(date() - 1m * Int(minutes_ago), first, second)
+        :drop_bad_file => {
+          write_file("in/bad.keys", "nonsense\nend")
+          wait(1s)
+          for edit key in model.keys { key.streak.clear() }
+        }
+        :miss_a_query => wait(1h)
+        :restart => {
+          stop(process)
+          process = start()
+        }
+        :lose_power => {
+          power_loss()
+          process = start()
+        }
+      }
     }
   })
 }

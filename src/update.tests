@@ -100,3 +100,45 @@ test "a clock that's briefly wrong doesn't end a wait" {
   apply(edit tracker, daily(1, 1, [key(1)]), day(1), policy)
   expect tracker.state_of(key(1).id) == :add_pending(day(1))
 }
+
+test "of two files with the same time, the second is late" {
+  waited = daily(0, 2, [key(1)])
+  (has_key, lacks_key) = (on_day(3, [key(1)]), on_day(3, []))
+  expect tracker_after([waited, batch_of([lacks_key, has_key])]).state_of(key(1).id) == :start
+  expect tracker_after([waited, batch_of([has_key, lacks_key])]).state_of(key(1).id) == :valid
+  expect tracker_after([waited, batch_of([has_key, on_day(3, [revoked(1)])])]).state_of(key(1).id)
+    == :revoked(day(3))
+}
+
+type Day = Int where 0 <= it <= 8
+data Round { first: Day, last: Day, flags: Listing, has_rejected: Bool, now: Day }
+
+table Listing | bits: u16 {
+  present     | 257
+  zone_only   | 256
+  revoked     | 385
+}
+
+test "whatever is applied, the log alone tells each state that a key went through" (
+  rounds: List<Round>,
+) {
+  var tracker = Tracker.new()
+  for round in rounds {
+    batch = daily(round.first, max(round.last, round.first - 1), [key(1, round.flags.bits)])
+    apply(
+      edit tracker,
+      if round.has_rejected { with_rejected(batch) } else { batch },
+      day(round.now),
+      policy,
+    )
+
+    var state = "start"
+    for line in logged("key=1034").lines() {
+      [_, from, _, to, ..] = line.split('"').list() else panic("{line} has no states")
+      expect from == state
+      state = to
+    }
+
+    expect state == tracker.state_of(key(1).id).label()
+  }
+}
