@@ -37,6 +37,7 @@ pub fn read_batch(folder: io.Folder) -> Batch {
 
   // It examines the *.keys files, and nothing else.
   claim before examine(_, file) { is_observation(file.name) }
+  claim if succeeds { io.Folder.list(_, "") returned _ }
   claim if succeeds {
     after io.Folder.list returned entries {
       every entry in entries {
