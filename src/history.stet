@@ -43,8 +43,6 @@ pub proof fn trust_takes_a_full_hold_down(history: [Event]) {
     trust_takes_a_full_hold_down(earlier)
     if outcome(earlier).state is :add_pending(since) and outcome(history).state.is_trusted() {
       waits_are_unbroken(earlier, since)
-      extend_wait(history, last_change(earlier), since)
-      prove ends_with_hold_down(history)
     }
   }
 }
@@ -172,7 +170,6 @@ proof fn waits_are_unbroken(history: [Event], since: Moment) {
   earlier = history[..history.size - 1]
   if outcome(earlier).state == :add_pending(since) {
     waits_are_unbroken(earlier, since)
-    extend_wait(history, last_change(earlier), since)
   } else {
     latest_is_newest(earlier, since)
   }
@@ -185,19 +182,6 @@ proof fn latest_is_newest(history: [Event], time: Moment) {
   if history.last() is some(event) and event is not :clock_set_back(_) {
     latest_is_newest(history[..history.size - 1], time)
   }
-}
-
-proof fn extend_wait(history: [Event], start: Int, since: Moment) {
-  require history.size > 0
-
-  spec earlier = history[..history.size - 1]
-
-  require is_wait(earlier, start, since)
-  require history[history.size - 1] is :observed(last)
-    and (last.seen < since or last.sighting == :present)
-    and last.seen - outcome(earlier).latest <= last.policy.query_interval
-
-  claim is_wait(history, start, since)
 }
 
 proof fn steady_runs_count(before: Standing, run: [Report]) {
@@ -214,6 +198,5 @@ proof fn steady_runs_count(before: Standing, run: [Report]) {
       and since <= run[0].seen
       and last.seen - run[0].seen < last.policy.hold_down)
 
-  prove as_events(run)[..run.size - 1] == as_events(run[..run.size - 1])
   if run.size > 1 { steady_runs_count(before, run[..run.size - 1]) }
 }
