@@ -69,6 +69,11 @@ pub fn read_batch(folder: io.Folder) -> Batch {
   started = Clock.now()
   var batch = Batch {}
   for entry in folder.list() {
+    // The prover finds this by itself, but only after a long search.
+    invariant every examine(_, file) returned verdict {
+      if verdict is :accepted(observation) { batch.accepted.has(Accepted { file, observation }) }
+    }
+
     if not is_observation(entry.name) or entry.stat.kind == :folder { continue }
     file = File { name: entry.name, stat: entry.stat }
     match examine(folder, file) {
@@ -79,7 +84,11 @@ pub fn read_batch(folder: io.Folder) -> Batch {
     }
   }
 
+  spec unsorted = batch.accepted
   batch.accepted.sort_by(each => each.observation.seen)
+
+  // This step shortens the search too.
+  prove every each in unsorted { batch.accepted.has(each) }
 
   // An unfinished file may lack a key whose hold-down a newer one would end, so the newer ones wait
   // for as long as it has to finish. Beside a rejected file they needn't, since they can't end one.
