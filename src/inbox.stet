@@ -24,7 +24,12 @@ pub data Batch {
   has_unfinished: Bool = false,
 }
 
-pub fn Batch.is_empty(self) -> Bool { @accepted.is_empty() and @rejected.is_empty() }
+pub fn Batch.is_empty(self) -> Bool {
+  // The daemon skips an empty batch, and even a rejected file has to restart the waits.
+  claim result == (@accepted.size + @rejected.size == 0)
+
+  @accepted.is_empty() and @rejected.is_empty()
+}
 
 type Verdict = accepted(Observation) | rejected(LogLine) | unfinished | gone
 
