@@ -24,6 +24,13 @@ test "observations come in the order in which they were seen, and are then delet
   expect folder.list_names().is_empty()
 }
 
+test "observations with the same time come in order of name" {
+  folder = open_inbox()
+  contents = seen_in(-1h)
+  for name in ["b.keys", "c.keys", "a.keys"] { folder.save(name, contents) }
+  expect accepted_names(read_batch(folder)) == ["a.keys", "b.keys", "c.keys"]
+}
+
 test "other names and folders are left alone" {
   folder = open_inbox()
   folder.make_folders("old.keys")
