@@ -12,6 +12,10 @@
 - **What if the last trusted key is revoked?** The spec forbids an anchor file with no trusted key,
   so the old file stays, and it still lists the revoked key. The alarm repeats until a new key is
   trusted. Someone has to act on it.
+- **Should a late observation take trust away?** One that lacks a key may turn up after the key's
+  hold-down has ended, and be dated within it. The key stays trusted, since RFC 5011 ends trust only
+  by revocation. That includes a tie: if two files have the hold-down's last moment and only one has
+  the key, it's trusted if that one is applied first.
 
 ## Rules that must always hold
 1. A key is trusted only after it was in every observation for a full hold-down, with no gap longer
@@ -32,8 +36,8 @@
 - A changed `--hold-down` applies to waits under way. A changed `--query-interval` applies to later gaps.
 - A revoked key is removed at an observation that lacks it, a hold-down after it was last listed. It
   stays in the state forever.
-- The files that are waiting are applied in order of time, and the anchor file is then written once.
-  It's also put right at startup, and isn't touched if it's already right.
+- The files that are waiting are applied in order of time and then of name, and the anchor file is
+  then written once. It's also put right at startup, and isn't touched if it's already right.
 - An observation that's no newer than the newest one applied is late. It can revoke a key, or restart
   the wait of a key that it lacks. It does nothing else, and doesn't undo trust that was already given.
 - A file is rejected whole if it's malformed, unreadable, not a regular file, over 1 MiB, or dated
