@@ -1,4 +1,5 @@
 // These tests run the real main on a simulated machine. A hold-down there is three hours.
+import io
 import sim
 import server/scenarios {
   CommandResult, HostProcess, checkpoint, move_clock, power_loss, read_file, run_command,
@@ -283,6 +284,21 @@ test "an observation that arrives at any point of a round is taken" with scenari
     // The last choice is past the end, so no operation is left out.
     if operation == 80 { expect dropped is none }
     if dropped is some(path) { expect read_file(path) is none and anchors() == [old_key] }
+  })
+}
+
+test "it stops if the empty folder is removed and made again" with scenarios {
+  on_machine(() => {
+    process = start()
+    observe_hourly(4, [old_key, new_key])
+    io.remove("in/README")
+    wait(1s)
+    io.remove("in")
+    io.make_folders("in")
+    _ = drop_observation([old_key_revoked, new_key])
+    expect process.wait_for_exit(1m) == 1
+    _ = start()
+    expect anchors() == [new_key]
   })
 }
 
