@@ -1,4 +1,5 @@
 // These tests run the real main on a simulated machine. A hold-down there is three hours.
+import file_details
 import io
 import sim
 import server/scenarios {
@@ -297,6 +298,47 @@ test "it stops if the empty folder is removed and made again" with scenarios {
     io.make_folders("in")
     _ = drop_observation([old_key_revoked, new_key])
     expect process.wait_for_exit(1m) == 1
+    _ = start()
+    expect anchors() == [new_key]
+  })
+}
+
+type Replacement = remade | moved_away | renamed_over | parent_moved | link_repointed
+
+// `in` is a link to `spool/keys`. Afterward it leads to another folder.
+fn replace_inbox(replacement: Replacement) {
+  match replacement {
+    :remade => io.remove("spool/keys")
+    :moved_away => io.rename("spool/keys", "spool/old")
+    :renamed_over => {
+      io.make_folders("spool/new")
+      io.rename("spool/new", "spool/keys")
+    }
+    :parent_moved => io.rename("spool", "old")
+    :link_repointed => {
+      io.make_folders("other")
+      io.remove("in")
+      file_details.make_symlink("other", "in")
+    }
+  }
+
+  io.make_folders("spool/keys")
+}
+
+test "however the folder is replaced, it soon stops, and a restart misses nothing" with scenarios {
+  on_machine(() => {
+    observe_hourly(4, [old_key, new_key])
+    io.remove("in/README")
+    io.make_folders("spool")
+    io.rename("in", "spool/keys")
+    file_details.make_symlink("spool/keys", "in")
+    process = start()
+    wait(each(0s, 9s, 1h))
+    expect process.exit_code() is none
+
+    replace_inbox(each(Replacement.all))
+    io.save("in/last.keys", "seen {date()}\n{old_key_revoked}\n{new_key}\nend\n")
+    expect process.wait_for_exit(11s) == 1
     _ = start()
     expect anchors() == [new_key]
   })
