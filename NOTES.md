@@ -48,6 +48,8 @@
 - A rejected file restarts every wait, since it may have lacked the key, and the files that were
   waiting with it count toward none. A revocation in it counts only if it's mended and dropped again.
 - Folders, and names that begin with a dot, are ignored.
+- If `--observations` no longer leads to the folder that's being watched, the program exits with 1
+  within about ten seconds. A restart takes up the folder that's there now.
 - If the clock is behind the newest observation by more than the query interval plus five minutes
   when another arrives, every wait restarts, and new observations aren't taken to be late.
 - The program won't start on a damaged state, another zone's state, a state folder that's in use, or

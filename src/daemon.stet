@@ -11,8 +11,11 @@ import ./store { Store }
 import ./tracker { Tracker }
 import ./update
 
-// An abandoned file causes no event, so unfinished ones are looked at this often.
+// There's no event when a file is abandoned, or for most ways of replacing the folder, so the
+// folder is also looked at this often.
 const recheck_interval = 10s
+
+const folder_is_gone = "the folder of observations was moved or removed"
 
 // Runs until it's canceled or a file operation fails. It's safe to kill at any point, because an
 // observation is only deleted once the state has been saved.
@@ -73,6 +76,7 @@ pub fn run(inbox_path: Path, store: Store, policy: Policy) {
   // The last run may have stopped between saving the state and replacing the anchor file.
   var is_first_round = true
   loop {
+    check_in_place(folder, inbox_path)
     batch = inbox.read_batch(folder)
     if is_first_round or not batch.is_empty() {
       update.apply(edit tracker, batch, Clock.now(), policy)
@@ -81,7 +85,7 @@ pub fn run(inbox_path: Path, store: Store, policy: Policy) {
     }
 
     is_first_round = false
-    wait_for_change(edit watch, if batch.has_unfinished { recheck_interval } else { forever })
+    wait_for_change(edit watch)
     if tasks.is_canceled() { return }
   }
 }
@@ -101,10 +105,15 @@ fn load(store: Store) -> Tracker {
   tracker
 }
 
+// The resolver finds the folder by its path, so nothing more will arrive in one that's elsewhere.
+fn check_in_place(folder: io.Folder, path: Path) {
+  is_in_place =
+    io.stat(path) is some(named) and folder.stat() is some(opened) and named.is_same_file(opened)
+  if not is_in_place { fail error.other(folder_is_gone) }
+}
+
 // It doesn't matter what changed, or whether events were lost, since each round lists the folder.
-fn wait_for_change(edit watch: file_watch.TreeWatch, limit: Duration) {
-  changes = tasks.limit_waits(limit, () => watch.next()) else return
-  if changes.any(change => change.kind is :watch_ended) {
-    fail error.other("the folder of observations was moved or removed")
-  }
+fn wait_for_change(edit watch: file_watch.TreeWatch) {
+  changes = tasks.limit_waits(recheck_interval, () => watch.next()) else return
+  if changes.any(change => change.kind is :watch_ended) { fail error.other(folder_is_gone) }
 }

@@ -276,7 +276,7 @@ test "an observation that arrives at any point of a round is taken" with scenari
       1m,
       () => {
         process = start()
-        wait(1m)
+        wait(5s)  // This ends before the recheck, which would make up for a missed event.
         stop(process)
       },
       _ => drop_observation([old_key]),

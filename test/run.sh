@@ -88,3 +88,16 @@ status=0
 wait $pid || status=$?
 test $status = 1
 grep -q 'moved or removed' log
+
+# It also stops when an empty folder is made again, which Linux doesn't report.
+mkdir in
+: > log
+start
+wait_for grep -q ALARM log
+sleep 0.5
+rmdir in
+mkdir in
+wait_for grep -q 'moved or removed' log
+status=0
+wait $pid || status=$?
+test $status = 1
