@@ -62,6 +62,16 @@ test "a file that can't be used is set aside" {
   expect folder.list_names() == ["rejected"] and folder.list_names("rejected").size == 5
 }
 
+test "a hard link to a file that was set aside before is set aside too" {
+  folder = open_inbox()
+  io.save("spooled", "nonsense\nend")
+  for _ in 0..2 {
+    file_details.make_hard_link("spooled", "in/a.keys")
+    clear(folder, read_batch(folder))
+    expect folder.list_names() == ["rejected"]
+  }
+}
+
 test "an observation from the future is rejected" {
   folder = open_inbox()
   folder.save("a.keys", seen_in(5m))
