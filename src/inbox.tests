@@ -72,6 +72,33 @@ test "a hard link to a file that was set aside before is set aside too" {
   }
 }
 
+type Arrival = usable | malformed | symlink | pipe
+type Namesake = nothing | other_file | same_file | symlink
+
+test "a batch is read only once, whatever is in it and whatever was set aside before" {
+  folder = open_inbox()
+  arrival = each(Arrival.all)
+  match arrival {
+    :usable => folder.save("a.keys", seen_in(0s))
+    :malformed => folder.save("a.keys", "nonsense\nend")
+    :symlink => file_details.make_symlink("nowhere", "in/a.keys")
+    :pipe => file_details.make_pipe("in/a.keys", 0o600)
+  }
+
+  folder.make_folders("rejected")
+  match each(Namesake.all) {
+    :nothing => {}
+    :other_file => folder.save("rejected/a.keys", "older")
+    :same_file => file_details.make_hard_link("in/a.keys", "in/rejected/a.keys")
+    :symlink => file_details.make_symlink("../a.keys", "in/rejected/a.keys")
+  }
+
+  dropped = folder.stat("a.keys")
+  clear(folder, read_batch(folder))
+  expect read_batch(folder).is_empty()
+  if arrival != :usable { expect folder.stat("rejected/a.keys") == dropped }
+}
+
 test "an observation from the future is rejected" {
   folder = open_inbox()
   folder.save("a.keys", seen_in(5m))
