@@ -155,7 +155,10 @@ pub fn clear(folder: io.Folder, batch: Batch) {
     io.Folder.make_folders,
   ]
   claim before io.Folder.remove(_, name) {
-    any each in batch.accepted { each.file.name == name and is_as_read(each.file) }
+    (any each in batch.accepted { each.file.name == name and is_as_read(each.file) })
+      or any each in batch.rejected {
+        "rejected/{each.file.name}" == name and is_as_read(each.file)
+      }
   }
 
   claim before io.Folder.rename(_, name, destination) {
@@ -166,7 +169,11 @@ pub fn clear(folder: io.Folder, batch: Batch) {
   for rejected in batch.rejected {
     if not is_unchanged(folder, rejected.file) { continue }
     folder.make_folders(rejected_folder)
-    folder.rename(rejected.file.name, "{rejected_folder}/{rejected.file.name}")
+
+    // If both names were links to one file, the rename would succeed and leave it where it is.
+    destination = "{rejected_folder}/{rejected.file.name}"
+    folder.remove(destination, durable: false)
+    folder.rename(rejected.file.name, destination)
   }
 
   // If a power cut brings one back, it's applied again as a late observation, which is harmless.
