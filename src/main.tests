@@ -383,6 +383,14 @@ test "a wrong command line is refused" with scenarios {
   })
 }
 
+test "an anchor file that's a link to the state is refused on the first start" with scenarios {
+  on_machine(() => {
+    io.remove("anchors")
+    file_details.make_symlink("state/state.json", "anchors")
+    expect start().exit_code() == 2
+  })
+}
+
 // What a generated file says about a key. A revocation ends its story, so it's the rarest.
 type Roll = Int where 0 <= it < 12
 type Hours = Int where 1 <= it <= 4
