@@ -391,6 +391,29 @@ test "an anchor file that's a link to the state is refused on the first start" w
   })
 }
 
+test "no links let the anchor file be the state or an observation" with scenarios {
+  on_machine(() => {
+    io.remove("anchors")
+    if each(false, true) { stop(start()) }
+
+    links: List<(Path, Path)> = match each(0..5) {
+      0 => [("anchors", "state/state.json")]
+      1 => [("anchors", "in/root.keys")]
+      2 => [("anchors", "link"), ("link", "state/state.json")]
+      3 => [("anchors", "link/state.json"), ("link", "state")]
+      else => {
+        io.make_folders("state")
+        io.remove("state/state.json")
+        [("anchors", "state/root"), ("state/state.json", "root")]
+      }
+    }
+
+    for (at, target) in links { file_details.make_symlink(target, at) }
+    process = start()
+    expect process.exit_code() == 2 and process.stderr().contains("--anchors can't be")
+  })
+}
+
 // What a generated file says about a key. A revocation ends its story, so it's the rarest.
 type Roll = Int where 0 <= it < 12
 type Hours = Int where 1 <= it <= 4
