@@ -1,6 +1,7 @@
 // The command line. README.md says how to use it.
 import cli
 import error
+import file_details
 import io
 import ./anchor_file { Zone }
 import ./daemon
@@ -58,6 +59,14 @@ fn lock_state(folder: Path) -> io.Lock {
   }
 }
 
+// Whether the anchor file could be taken for an observation and moved away, or overwrite the state.
+// A save follows a link even to a file that isn't there yet, which `io.is_within` alone doesn't.
+fn is_misplaced(store: Store, inbox_path: Path) -> Bool {
+  anchors = file_details.resolve_link(store.anchor_path)
+  state = file_details.resolve_link(store.state_path)
+  io.is_within(anchors, inbox_path) or io.is_within(anchors, state)
+}
+
 fn run(options: Options) -> u8 {
   inbox_path = options.observations.path()
   state_folder = options.state.path()
@@ -67,16 +76,15 @@ fn run(options: Options) -> u8 {
     anchor_path: options.anchors.path(),
   }
 
-  // There it could be taken for an observation and moved away, or overwrite the state.
-  if io.is_within(store.anchor_path, inbox_path)
-      or io.is_within(store.anchor_path, store.state_path) {
+  // This makes the state's folder, so that the next check can follow a link to it.
+  _lock = lock_state(state_folder)
+  if is_misplaced(store, inbox_path) {
     return cli.report(
       cli.invalid("holddown", "--anchors can't be in --observations, or be the state file")
     )
   }
 
   policy = Policy { hold_down: options.hold_down, query_interval: options.query_interval }
-  _lock = lock_state(state_folder)
   store.check_anchor_path()
   daemon.run(inbox_path, store, policy)
   0
