@@ -52,6 +52,11 @@ test "every change of state is logged" {
     """
 }
 
+test "a key that's revoked with other flags than it had is logged with the tag that it has now" {
+  _ = tracker_after([daily(0, 3, [key(1)]), daily(4, 4, [key(1, 384)])])
+  expect logged("revoked_tag").ends_with("revoked_tag=1161")
+}
+
 test "every restart of a hold-down is logged with its reason" {
   _ = tracker_after([
     daily(0, 0, [key(1)]),
