@@ -57,6 +57,20 @@ test "a key that's revoked with other flags than it had is logged with the tag t
   expect logged("revoked_tag").ends_with("revoked_tag=1161")
 }
 
+test "a revocation is logged with the tag of the record that revoked the key" (
+  earlier_flags: u16,
+  flags: u16,
+  days_seen: Day,
+  revoked_on: Day,
+) {
+  record = key(1, flags | 128)
+  _ = tracker_after([
+    daily(1, days_seen, [key(1, (earlier_flags | 257) & ~128)]),
+    daily(revoked_on, revoked_on, [record]),
+  ])
+  expect logged("revoked_tag").ends_with("revoked_tag={record.tag()}")
+}
+
 test "every restart of a hold-down is logged with its reason" {
   _ = tracker_after([
     daily(0, 0, [key(1)]),
