@@ -22,7 +22,13 @@ pub type Tracker {
 
 pub Tracker is Json
 
-pub data Change { key: Dnskey, from: State, to: State, reason: Reason }
+pub data Change {
+  key: Dnskey,
+  from: State,
+  to: State,
+  reason: Reason,
+  revoked_as: Dnskey? = none,  // the record that revoked the key, if that's the change
+}
 
 pub fn Tracker.new() -> Tracker {
   claim every id: KeyId { result.standing(id) == history.outcome([]) }
@@ -130,7 +136,19 @@ fn step_keys(
 
     step = entry.state.step(sighting_of(flags), seen, latest, policy)
     if step.reason is some(reason) {
-      changes.push(Change { key: entry.key(id), from: entry.state, to: step.state, reason })
+      revoked_as = if reason is :revoke_bit {
+        flags.map(newest => Dnskey { flags: newest, id })
+      } else {
+        none
+      }
+
+      changes.push(Change {
+        key: entry.key(id),
+        from: entry.state,
+        to: step.state,
+        reason,
+        revoked_as,
+      })
     }
 
     entry.state = step.state

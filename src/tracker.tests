@@ -14,7 +14,13 @@ test "a whole rollover" {
   tracker.see(4, 6, [key(1), key(2)])
   expect tracker.state(1) == :valid and tracker.state(2) == :add_pending(day(4))
   expect tracker.observe(on_day(7, [revoked(1), key(2)]), policy) == [
-    Change { key: key(1), from: :valid, to: :revoked(day(7)), reason: :revoke_bit },
+    Change {
+      key: key(1),
+      from: :valid,
+      to: :revoked(day(7)),
+      reason: :revoke_bit,
+      revoked_as: revoked(1),
+    },
     Change { key: key(2), from: :add_pending(day(4)), to: :valid, reason: :hold_down_passed },
   ]
 

@@ -1,6 +1,6 @@
 // Applies a batch of files to the tracker, and logs all that happens to its keys.
 import logging
-import ./dnskey { Dnskey, Flags, KeyId }
+import ./dnskey { KeyId }
 import ./history { Event }
 import ./inbox { Accepted, Batch }
 import ./rollover { Policy }
@@ -138,7 +138,7 @@ fn log_changes(changes: [Change]) {
     ]
 
     // From now on, other tools will show the key by this tag.
-    if change.to is :revoked(_) { fields.push(("revoked_tag", "{revoked_tag(change.key)}")) }
+    if change.revoked_as is some(record) { fields.push(("revoked_tag", "{record.tag()}")) }
 
     match (change.from, change.to) {
       (:add_pending(_), :start | :add_pending(_)) => logging.warn("hold-down restarted", fields)
@@ -150,7 +150,3 @@ fn log_changes(changes: [Change]) {
 
 // Going by way of Text puts the sentence in quotes, so that the log reads it as one value.
 fn reason_field(reason: LogLine) -> (LogLine, LogLine) { ("reason", "{reason.unquoted()}") }
-
-fn revoked_tag(key: Dnskey) -> u16 {
-  Dnskey { ..key, flags: Flags { ..key.flags, is_revoked: true } }.tag()
-}

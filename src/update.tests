@@ -1,5 +1,6 @@
 import io
 import system { FakeLog, FileTime }
+import ./dnskey { Dnskey }
 import ./inbox { Accepted, File, Rejected }
 import ./observation { Observation }
 import ./samples { day, key, on_day, policy, revoked }
