@@ -71,6 +71,13 @@ pub fn read_batch(folder: io.Folder) -> Batch {
     }
   }
 
+  // No file is rejected, and none is held back, except on `examine`'s word.
+  claim if succeeds {
+    every each in result.rejected { examine(_, each.file) returned :rejected(_) }
+  }
+
+  claim if succeeds and result.has_unfinished { examine returned :unfinished }
+
   started = Clock.now()
   var batch = Batch {}
   for entry in folder.list() {
@@ -121,6 +128,11 @@ fn examine(folder: io.Folder, file: File) -> Verdict {
     })
       and last Clock.now returned now
       and accepted.seen - now <= 5m
+  }
+
+  // A file that's still there is never passed over in silence.
+  claim if succeeds and result is :gone {
+    io.Folder.read(_, file.name) failed io.Error { reason: :missing, .. }
   }
 
   if file.stat.kind != :file { return :rejected("it isn't a regular file") }
