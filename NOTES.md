@@ -15,7 +15,21 @@
 - **Should a late observation take trust away?** One that lacks a key may turn up after the key's
   hold-down has ended, and be dated within it. The key stays trusted, since RFC 5011 ends trust only
   by revocation. That includes a tie: if two files have the hold-down's last moment and only one has
-  the key, it's trusted if that one is applied first.
+  the key, it's trusted if that one is applied first. It also includes a half-written file, which
+  holds back only files written in the last minute, and not one that's moved in with an older time.
+  The other choice is to send the key back to the start, which could leave no key trusted.
+- **Should a revocation in a rejected file count?** It doesn't, even if the only fault is another
+  line, or that our clock is six minutes behind. The key stays trusted until a good file revokes it.
+  The other choice is to act, for good, on part of a file that's known to be wrong.
+- **Is a revoked public key under another algorithm number the same key?** Here it's a new one, and
+  can be trusted after a hold-down. The other choice is to retire it under every algorithm.
+- **Should it refuse to start if its state is lost but its anchor file isn't?** It starts afresh with
+  a warning, and could then trust a key that was revoked. Refusing would need a way to ask for that.
+- **Should there be an alarm when observations stop coming?** There's none, so a resolver that has
+  stopped dropping files looks like a quiet zone, and a revocation would go unseen.
+- **Should it carry on if it can't set a file aside?** If `rejected` is a plain file or a link, it
+  exits with 1 at every start until that's mended. Each start still applies the revocations that are
+  waiting, but no hold-down advances. The other choice is to delete the bad file.
 
 ## Rules that must always hold
 1. A key is trusted only after it was in every observation for a full hold-down, with no gap longer
@@ -54,4 +68,7 @@
   when another arrives, every wait restarts, and new observations aren't taken to be late.
 - The program won't start on a damaged state, another zone's state, a state folder that's in use, or
   an anchor file that it couldn't write. With no state it starts afresh, and knows of no revocations.
+- The anchor file can't be the state file or be in the folder of observations, even through a link.
+- The lock is on the state's folder, so a second copy can start if that folder is replaced.
+- The log names a key by its tag without the revoke bit. A revocation also gives its record's tag.
 - A change is logged before it's saved, so after a crash it may be logged twice.
