@@ -1,35 +1,16 @@
 # Notes
 
 ## Open questions about the spec
-- **Where does the first trusted key come from?** RFC 5011 starts from a key that an operator
-  configured, but the spec says that a key is trusted only after a hold-down, with no exception. So
-  the first keys wait too. Until one is trusted, the program raises its alarm and leaves the
-  operator's own anchor file alone.
-- **Who checks the signatures?** An observation has none, so the program can't. The resolver has to
-  drop only key sets that it validated, with a revoke bit only on a key that signed the set itself.
-  For the same reason, a wait isn't restarted when the key that vouched for it is revoked (RFC 5011,
-  section 2.2). Whoever can write to the folder decides what's trusted.
-- **What if the last trusted key is revoked?** The spec forbids an anchor file with no trusted key,
-  so the old file stays, and it still lists the revoked key. The alarm repeats until a new key is
-  trusted. Someone has to act on it.
-- **Should a late observation take trust away?** One that lacks a key may turn up after the key's
-  hold-down has ended, and be dated within it. The key stays trusted, since RFC 5011 ends trust only
-  by revocation. That includes a tie: if two files have the hold-down's last moment and only one has
-  the key, it's trusted if that one is applied first. It also includes a half-written file, which
-  holds back only files written in the last minute, and not one that's moved in with an older time.
-  The other choice is to send the key back to the start, which could leave no key trusted.
+- **Should a key be trusted ahead of a file that's already waiting?** If two files have the
+  hold-down's last moment and only one has the key, it's trusted if that one is applied first. A
+  half-written file holds back only files written in the last minute, and not one that's moved in.
 - **Should a revocation in a rejected file count?** It doesn't, even if the only fault is another
   line, or that our clock is six minutes behind. The key stays trusted until a good file revokes it.
   The other choice is to act, for good, on part of a file that's known to be wrong.
-- **Is a revoked public key under another algorithm number the same key?** Here it's a new one, and
-  can be trusted after a hold-down. The other choice is to retire it under every algorithm.
 - **Should it refuse to start if its state is lost but its anchor file isn't?** It starts afresh with
   a warning, and could then trust a key that was revoked. Refusing would need a way to ask for that.
 - **Should there be an alarm when observations stop coming?** There's none, so a resolver that has
   stopped dropping files looks like a quiet zone, and a revocation would go unseen.
-- **Should it carry on if it can't set a file aside?** If `rejected` is a plain file or a link, it
-  exits with 1 at every start until that's mended. Each start still applies the revocations that are
-  waiting, but no hold-down advances. The other choice is to delete the bad file.
 
 ## Rules that must always hold
 1. A key is trusted only after it was in every observation for a full hold-down, with no gap longer
@@ -42,7 +23,14 @@
 7. A key's tag is the standard checksum, and its revoke bit is read apart from its other flags.
 
 ## Other rules
-- A key is its algorithm and its public key. The anchor file gives it the flags it was last seen with.
+- The resolver checks the signatures. It drops only key sets that it validated, with a revoke bit only
+  on a key that signed the set. So a wait isn't restarted when the key that vouched for it is revoked.
+- The first keys wait out a hold-down like any others. Until one is trusted, the program raises its
+  alarm and leaves the operator's own anchor file alone.
+- When the last trusted key is revoked, the old anchor file stays, and still lists it. The alarm
+  repeats until a new key is trusted.
+- A key is its algorithm and its public key, so the same public key under another algorithm number is
+  another key. The anchor file gives a key the flags it was last seen with.
 - Only a key with the zone and SEP flags counts as present. The revoke bit counts on any key, even
   one that's new or waiting, and even if the same set also lists the key without it.
 - Hold-downs are measured by the observations' own times, so one ends only at an observation, and a
@@ -53,7 +41,8 @@
 - The files that are waiting are applied in order of time and then of name, and the anchor file is
   then written once. It's also put right at startup, and isn't touched if it's already right.
 - An observation that's no newer than the newest one applied is late. It can revoke a key, or restart
-  the wait of a key that it lacks. It does nothing else, and doesn't undo trust that was already given.
+  the wait of a key that it lacks, and does nothing else.
+- A late observation that arrives after trust was given doesn't undo it.
 - A file is rejected whole if it's malformed, unreadable, not a regular file, over 1 MiB, or dated
   more than five minutes ahead. One with no `end` is first given a minute since it was last written.
   It replaces any file of the same name in `rejected/`.
@@ -61,6 +50,8 @@
   that were seen after that one. So even a revocation can be held up for a little over a minute.
 - A rejected file restarts every wait, since it may have lacked the key, and the files that were
   waiting with it count toward none. A revocation in it counts only if it's mended and dropped again.
+- If a file can't be set aside, as when `rejected` is a plain file or a link, the program exits with 1
+  and says why. Each start still applies the revocations that are waiting.
 - Folders, and names that begin with a dot, are ignored.
 - If `--observations` no longer leads to the folder that's being watched, the program exits with 1
   within about ten seconds. A restart takes up the folder that's there now.

@@ -364,6 +364,20 @@ test "it won't start on a damaged state, and touches nothing" with scenarios {
   })
 }
 
+test "if a file can't be set aside, it says why and stops, with the revocations saved"
+    with scenarios {
+  on_machine(() => {
+    observe_hourly(4, [old_key, new_key])
+    stop(start())
+    write_file("in/rejected", "Not a folder.")
+    write_file("in/bad.keys", "nonsense\nend")
+    _ = drop_observation([old_key_revoked, new_key])
+    result = run_command(arguments)
+    expect result.exit_code == 1 and result.stderr.contains("in/rejected")
+    expect anchors() == [new_key]
+  })
+}
+
 test "a wrong command line is refused" with scenarios {
   on_machine(() => {
     for (wrong, message) in [

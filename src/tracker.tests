@@ -54,6 +54,13 @@ test "keys that share a tag are followed separately" {
   expect tracker.state(1) == :missing and tracker.state_of(twin.id) == :add_pending(day(4))
 }
 
+test "a revoked public key under another algorithm number is another key" {
+  other = Dnskey { ..key(1), id: KeyId { ..key(1).id, algorithm: 10 } }
+  var tracker = Tracker.new()
+  tracker.see(0, 3, [revoked(1), other])
+  expect tracker.state(1).is_retired() and tracker.state_of(other.id) == :valid
+}
+
 test "a key has the flags that it was last seen with" {
   var tracker = Tracker.new()
   tracker.see(0, 3, [key(1)])
