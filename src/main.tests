@@ -428,6 +428,64 @@ test "no links let the anchor file be the state or an observation" with scenario
   })
 }
 
+// The tests from here to the model's are about a backlog from 2020, with a hold-down of two days.
+const key_a = "257 15 AQEBAQEBAQEBAQEBAQEBAQEBAQEBAQEBAQEBAQEBAQE="
+const key_a_revoked = "385 15 AQEBAQEBAQEBAQEBAQEBAQEBAQEBAQEBAQEBAQEBAQE="
+const key_b = "257 15 AgICAgICAgICAgICAgICAgICAgICAgICAgICAgICAgI="  // Its tag is 9264.
+
+fn day(number: Int) -> Moment { Moment.from_seconds(1_577_836_800) + 24h * number }
+
+fn key_set(seen: Moment, keys: [Str]) -> Text { "seen {seen}\n{keys.join("\n")}\nend\n" }
+
+fn start_daily() -> HostProcess {
+  process = start_command("{paths} --query-interval 25h --hold-down 2d")
+  wait(1s)
+  process
+}
+
+fn observe_day(number: Int, keys: [Str]) {
+  write_file("in/day{number}.keys", key_set(day(number), keys))
+  wait(1s)
+}
+
+// Afterward A is trusted, and B's wait would end on day 4.
+fn start_on_day_3() -> HostProcess {
+  process = start_daily()
+  for number in 0..=1 { observe_day(number, [key_a]) }
+  for number in 2..=3 { observe_day(number, [key_a, key_b]) }
+  expect anchors() == [key_a]
+  process
+}
+
+test "if the state is lost, it won't start until the operator chooses to start afresh"
+    with scenarios {
+  on_machine(() => {
+    first = start_on_day_3()
+    observe_day(4, [key_a, key_b])
+    observe_day(5, [key_a_revoked, key_b])
+    stop(first)
+    written = read_file("anchors") else panic("the anchor file is gone")
+    io.remove_tree("state")
+    for number in 6..=8 { observe_day(number, [key_a, key_b]) }
+
+    for _ in 0..2 {
+      refused = start_daily()
+      expect refused.exit_code() == 1
+      for words in ["is missing", "; Written by holddown", "afresh", "forgets every revocation"] {
+        expect refused.stderr().contains(words)
+      }
+
+      expect read_file("state/state.json") is none
+      expect io.list_names("in") == ["README", "day6.keys", "day7.keys", "day8.keys"]
+      expect read_file("anchors") == written and anchors() == [key_b]
+    }
+
+    write_file("anchors", written.lines()[1..].join("\n"))
+    expect start_daily().stderr().contains("warn: there's no saved state")
+    expect anchors() == [key_a, key_b]
+  })
+}
+
 // What a generated file says about a key. A revocation ends its story, so it's the rarest.
 type Roll = Int where 0 <= it < 12
 type Hours = Int where 1 <= it <= 4
