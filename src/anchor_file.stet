@@ -21,6 +21,9 @@ fn is_label(label: Str) -> Bool {
 pub fn render(zone: Zone, tracker: Tracker) -> Text? {
   claim (result is none) == every _, entry in tracker.keys { not entry.state.is_trusted() }
 
+  // This is how a later start can tell that there was a state.
+  claim if result is some(text) { text.starts_with("; Written by holddown") }
+
   // The file ends with the trusted keys' records, and no record is made for any other key.
   claim if result is some(text) { text.ends_with(records(zone, trusted_keys(tracker))) }
   claim before record(_, key) {

@@ -96,6 +96,16 @@ spec fn was_revoked(id: KeyId) -> Bool {
 }
 
 fn load(store: Store) -> Tracker {
+  // Revocations are never forgotten while the anchor file says that there was a state.
+  claim if succeeds {
+    after Store.load returned none {
+      io.read(store.anchor_path) failed io.Error { reason: :missing, .. }
+        or any io.read(path) returned contents {
+          path == store.anchor_path and not contents.starts_with("; Written by holddown")
+        }
+    }
+  }
+
   tracker = store.load() else {
     logging.warn("there's no saved state, so every key begins a hold-down")
     return Tracker.new()
