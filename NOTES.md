@@ -1,21 +1,23 @@
 # Notes
 
 ## Open questions about the spec
+- **What if the state is lost and no anchor file of the program's shows it?** That's so if both are
+  lost, or if no key had been trusted yet. It looks like a first start, so revocations are forgotten
+  with only a warning. The other choice is to make the operator ask for every first start.
 - **Should a key be trusted ahead of a file that's already waiting?** If two files have the
   hold-down's last moment and only one has the key, it's trusted if that one is applied first. A
   half-written file holds back only files written in the last minute, and not one that's moved in.
 - **Should a revocation in a rejected file count?** It doesn't, even if the only fault is another
   line, or that our clock is six minutes behind. The key stays trusted until a good file revokes it.
   The other choice is to act, for good, on part of a file that's known to be wrong.
-- **Should it refuse to start if its state is lost but its anchor file isn't?** It starts afresh with
-  a warning, and could then trust a key that was revoked. Refusing would need a way to ask for that.
 - **Should there be an alarm when observations stop coming?** There's none, so a resolver that has
   stopped dropping files looks like a quiet zone, and a revocation would go unseen.
 
 ## Rules that must always hold
 1. A key is trusted only after it was in every observation for a full hold-down, with no gap longer
    than the query interval. A gap restarts its wait.
-2. A revoked key is never trusted again, even if it comes back without the bit.
+2. A revoked key is never trusted again, even if it comes back without the bit, unless the operator
+   chooses to start afresh.
 3. A trusted key stays trusted until it's revoked, even while it's missing.
 4. The anchor file is replaced only after the state that justifies it is saved.
 5. An anchor file with no trusted key is never written. An alarm is raised instead.
@@ -58,7 +60,10 @@
 - If the clock is behind the newest observation by more than the query interval plus five minutes
   when another arrives, every wait restarts, and new observations aren't taken to be late.
 - The program won't start on a damaged state, another zone's state, a state folder that's in use, or
-  an anchor file that it couldn't write. With no state it starts afresh, and knows of no revocations.
+  an anchor file that it couldn't write.
+- With no state file, it won't start if the anchor file begins with `; Written by holddown`, or can't
+  be read. It saves nothing and leaves the observations alone. Otherwise it starts afresh, with a
+  warning, and knows of no revocations.
 - The anchor file can't be the state file or be in the folder of observations, even through a link.
 - The lock is on the state's folder, so a second copy can start if that folder is replaced.
 - The log names a key by its tag without the revoke bit. A revocation also gives its record's tag.

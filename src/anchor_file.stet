@@ -6,6 +6,9 @@ import ./tracker { Tracker }
 
 pub type Zone = Text where is_zone(it), "has to be a lower-case domain name that ends with a dot"
 
+// Every anchor file that this program writes begins with this.
+pub const mark = "; Written by holddown"
+
 const label_bytes = ascii_set_where(c => c is 'a'..='z' | '0'..='9' | '-' | '_')
 
 fn is_zone(name: Str) -> Bool {
@@ -32,7 +35,7 @@ pub fn render(zone: Zone, tracker: Tracker) -> Text? {
 
   trusted = trusted_keys(tracker)
   if trusted.is_empty() { return none }
-  "; Written by holddown. Edits will be lost.\n{states(tracker)}{records(zone, trusted)}"
+  "{mark}. Edits will be lost.\n{states(tracker)}{records(zone, trusted)}"
 }
 
 fn trusted_keys(tracker: Tracker) -> List<Dnskey> {

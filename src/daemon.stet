@@ -107,6 +107,7 @@ fn load(store: Store) -> Tracker {
   }
 
   tracker = store.load() else {
+    store.check_fresh_start()
     logging.warn("there's no saved state, so every key begins a hold-down")
     return Tracker.new()
   }

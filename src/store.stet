@@ -44,6 +44,18 @@ pub fn Store.load(self) -> Tracker? {
   saved.tracker
 }
 
+// An anchor file that this program wrote shows that there was a state, which may have held
+// revocations. Only the operator may choose to forget them.
+pub fn Store.check_fresh_start(self) {
+  anchors = io.read(@anchor_path) catch io.Error { reason: :missing, .. } { return }
+  if not anchors.starts_with(anchor_file.mark) { return }
+
+  var message: LogLine = "the state is missing: there's no {@state_path.display()}, "
+  message.add("but holddown wrote {@anchor_path.display()}. Removing that file's first line, ")
+  message.add("`; Written by holddown`, starts afresh and forgets every revocation")
+  fail error.other(message)
+}
+
 data Abandoned {}
 
 // The first anchor file may not be due for a month, which is too late to learn that it can't be

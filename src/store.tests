@@ -83,6 +83,21 @@ test "another zone's state is refused" {
   expect Store { ..root_store(), zone: "example." }.load() fails error.Error { .. }
 }
 
+test "a fresh start is refused only if the anchor file's first line is the program's own" {
+  root_store().check_fresh_start()
+  Fs.files["anchors"] = copy each("", "; Mine.\n; Written by holddown. Edits will be lost.\n").bytes
+  root_store().check_fresh_start()
+
+  root_store().commit(trusting([1]))
+  expect root_store().check_fresh_start() fails error.Error { .. }
+}
+
+test "an anchor file that can't be read isn't taken for the operator's own" {
+  root_store().commit(trusting([1]))
+  Fs.denied = ["anchors"]
+  expect root_store().check_fresh_start() fails io.Error { reason: :denied, .. }
+}
+
 test "checking the anchor file's path leaves no trace" {
   root_store().check_anchor_path()
   expect io.list_names(".").is_empty()
