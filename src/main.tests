@@ -486,6 +486,33 @@ test "if the state is lost, it won't start until the operator chooses to start a
   })
 }
 
+test "a revocation counts if its file's only fault is a date that's too far ahead" with scenarios {
+  on_machine(() => {
+    first = start_on_day_3()
+    observe_day(4, [key_a, key_b])
+    write_file("in/ahead.keys", key_set(date() + 6m, [key_a_revoked, key_b]))
+    wait(1s)
+    expect read_file("in/rejected/ahead.keys") is not none
+    expect first.stderr().contains("error: rejected a file") and anchors() == [key_b]
+
+    observe_day(5, [key_a, key_b])
+    expect not first.stderr().contains("late observation") and anchors() == [key_b]
+    stop(first)
+    _ = start_daily()
+    expect anchors() == [key_b]
+  })
+}
+
+test "a file with any other fault revokes nothing" with scenarios {
+  on_machine(() => {
+    _ = start_on_day_3()
+    observe_day(4, [key_a, key_b])
+    write_file("in/bad.keys", key_set(each(date() + 6m, day(5)), [key_a_revoked, key_b, "256 8 !"]))
+    wait(1s)
+    expect read_file("in/rejected/bad.keys") is not none and anchors() == [key_a, key_b]
+  })
+}
+
 // What a generated file says about a key. A revocation ends its story, so it's the rarest.
 type Roll = Int where 0 <= it < 12
 type Hours = Int where 1 <= it <= 4
