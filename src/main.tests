@@ -267,6 +267,18 @@ test "whatever fails, a rejected file restarts the hold-down" with scenarios {
   })
 }
 
+test "whatever fails, a revocation that's dated ahead is saved before its file is moved"
+    with scenarios {
+  on_machine(() => {
+    observe_hourly(4, [old_key, new_key])
+    stop(start())
+    write_file("in/ahead.keys", "seen {date() + 24h}\n{old_key_revoked}\n{new_key}\nend\n")
+    simulate(() => stop(start()))
+    _ = start()
+    expect anchors() == [new_key]
+  })
+}
+
 test "an observation that arrives at any point of a round is taken" with scenarios {
   on_machine(() => {
     observe_hourly(3, [old_key])
@@ -520,6 +532,7 @@ type Hours = Int where 1 <= it <= 4
 type Action =
   | observe_for_hours(count: Hours, first: Roll, second: Roll)
   | observe_late(minutes_ago: u8, first: Roll, second: Roll)
+  | observe_ahead(extra_hours: u16, first: Roll, second: Roll)
   | drop_bad_file
   | miss_a_query
   | restart
@@ -565,6 +578,20 @@ fn Model.observe(edit self, seen: Moment, first: Roll, second: Roll) {
   wait(1s)
 
   @newest = max(@newest, seen)
+  @check_anchors()
+}
+
+// The file is rejected, so only its revocations count.
+fn Model.observe_ahead(edit self, seen: Moment, first: Roll, second: Roll) {
+  lines = [@keys[0].see(first, seen, is_late: true), @keys[1].see(second, seen, is_late: true)]
+  write_file("in/ahead.keys", "seen {seen}\n{lines.join("\n")}\nend\n")
+  wait(1s)
+
+  for edit key in @keys { key.streak.clear() }
+  @check_anchors()
+}
+
+fn Model.check_anchors(edit self) {
   trusted = @keys.filter(key => key.has_waited and not key.is_revoked)
   if not trusted.is_empty() { @anchors = trusted.map(key => "257 8 {key.bytes}") }
   expect anchors().sorted() == @anchors
@@ -585,6 +612,8 @@ test "the anchor file agrees with a plain model, whatever happens" (actions: Act
         }
         :observe_late(minutes_ago, first, second) =>
           model.observe(date() - 1m * Int(minutes_ago), first, second)
+        :observe_ahead(extra_hours, first, second) =>
+          model.observe_ahead(date() + 6m + 1h * Int(extra_hours), first, second)
         :drop_bad_file => {
           write_file("in/bad.keys", "nonsense\nend")
           wait(1s)
