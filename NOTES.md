@@ -7,9 +7,6 @@
 - **Should a key be trusted ahead of a file that's already waiting?** If two files have the
   hold-down's last moment and only one has the key, it's trusted if that one is applied first. A
   half-written file holds back only files written in the last minute, and not one that's moved in.
-- **Should a revocation in a rejected file count?** It doesn't, even if the only fault is another
-  line, or that our clock is six minutes behind. The key stays trusted until a good file revokes it.
-  The other choice is to act, for good, on part of a file that's known to be wrong.
 - **Should there be an alarm when observations stop coming?** There's none, so a resolver that has
   stopped dropping files looks like a quiet zone, and a revocation would go unseen.
 
@@ -45,13 +42,16 @@
 - An observation that's no newer than the newest one applied is late. It can revoke a key, or restart
   the wait of a key that it lacks, and does nothing else.
 - A late observation that arrives after trust was given doesn't undo it.
-- A file is rejected whole if it's malformed, unreadable, not a regular file, over 1 MiB, or dated
+- A file is rejected if it's malformed, unreadable, not a regular file, over 1 MiB, or dated
   more than five minutes ahead. One with no `end` is first given a minute since it was last written.
   It replaces any file of the same name in `rejected/`.
 - While a file is unfinished, any that was written in the last minute waits for it, along with those
   that were seen after that one. So even a revocation can be held up for a little over a minute.
 - A rejected file restarts every wait, since it may have lacked the key, and the files that were
-  waiting with it count toward none. A revocation in it counts only if it's mended and dropped again.
+  waiting with it count toward none.
+- If a rejected file's only fault is its date, its revocations count, and are saved before it's moved.
+  Its date counts for nothing: no file is late because of it, and a key that it revokes is taken to
+  have been last listed at the newest observation. A file with any other fault revokes nothing.
 - If a file can't be set aside, as when `rejected` is a plain file or a link, the program exits with 1
   and says why. Each start still applies the revocations that are waiting.
 - Folders, and names that begin with a dot, are ignored.

@@ -92,7 +92,7 @@ pub fn run(inbox_path: Path, store: Store, policy: Policy) {
 
 spec fn was_revoked(id: KeyId) -> Bool {
   (any Store.load returned some(saved) { saved.state_of(id).is_retired() })
-    or any inbox.read_batch returned batch { update.revokes(batch.accepted, id) }
+    or any inbox.read_batch returned batch { update.revokes(batch, id) }
 }
 
 fn load(store: Store) -> Tracker {

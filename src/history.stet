@@ -6,7 +6,11 @@ import ./rollover { Policy, Sighting, State }
 // What one observation said about the key in question, and the settings that it was applied under.
 pub data Report { seen: Moment, sighting: Sighting, policy: Policy }
 
-pub type Event = observed(Report) | rejected_file | clock_set_back(to: Moment)
+pub type Event =
+  | observed(Report)
+  | rejected_file
+  | revoked_in_rejected_file
+  | clock_set_back(to: Moment)
 
 // All that a tracker remembers that bears on one key.
 pub data Standing { state: State, latest: Moment }
@@ -24,6 +28,10 @@ pub spec fn Standing.after_one(self, event: Event) -> Standing {
       latest: max(@latest, report.seen),
     }
     :rejected_file => Standing { state: without_wait, latest: @latest }
+    :revoked_in_rejected_file => Standing {
+      state: if @state.is_retired() { @state } else { :revoked(@latest) },
+      latest: @latest,
+    }
     :clock_set_back(to) => Standing { state: without_wait, latest: to }
   }
 }
@@ -89,7 +97,10 @@ pub proof fn histories_join(before: Standing, first: [Event], second: [Event]) {
 }
 
 spec fn has_revocation(history: [Event]) -> Bool {
-  any event in history { event is :observed(report) and report.sighting == :revoked }
+  any event in history {
+    event is :revoked_in_rejected_file
+      or (event is :observed(report) and report.sighting == :revoked)
+  }
 }
 
 spec fn as_events(run: [Report]) -> [Event] { run.map(report => Event.observed(report)) }

@@ -1,5 +1,6 @@
 // The folder that the resolver drops observations into.
 import io
+import ./dnskey { Dnskey }
 import ./observation { Observation }
 
 pub const rejected_folder = "rejected"
@@ -16,7 +17,12 @@ pub const max_clock_skew = 5m
 // `stat` tells whether the file has changed since it was read.
 pub data File { name: Text, stat: io.Stat }
 pub data Accepted { file: File, observation: Observation }
-pub data Rejected { file: File, reason: LogLine }
+
+pub data Rejected {
+  file: File,
+  reason: LogLine,
+  keys: List<Dnskey> = [],  // only if its date was its one fault, since its revocations then count
+}
 
 pub data Batch {
   accepted: List<Accepted> = [],  // in the order in which they were seen
@@ -31,7 +37,7 @@ pub fn Batch.is_empty(self) -> Bool {
   @accepted.is_empty() and @rejected.is_empty()
 }
 
-type Verdict = accepted(Observation) | rejected(LogLine) | unfinished | gone
+type Verdict = accepted(Observation) | ahead(Observation) | rejected(LogLine) | unfinished | gone
 
 pub fn is_observation(name: Str) -> Bool { name.ends_with(".keys") and not name.starts_with(".") }
 
@@ -64,6 +70,7 @@ pub fn read_batch(folder: io.Folder) -> Batch {
       match verdict {
         :accepted(observation) =>
           result.has_unfinished or result.accepted.has(Accepted { file, observation })
+        :ahead(observation) => any each in result.rejected { each.keys == observation.keys }
         :rejected(_) => result.rejected.size > 0
         :unfinished => result.has_unfinished
         :gone => true
@@ -73,7 +80,12 @@ pub fn read_batch(folder: io.Folder) -> Batch {
 
   // No file is rejected, and none is held back, except on `examine`'s word.
   claim if succeeds {
-    every each in result.rejected { examine(_, each.file) returned :rejected(_) }
+    every each in result.rejected {
+      (examine(_, each.file) returned :rejected(_) and each.keys.is_empty())
+        or any examine(_, file) returned :ahead(observation) {
+          file == each.file and observation.keys == each.keys
+        }
+    }
   }
 
   claim if succeeds and result.has_unfinished { examine returned :unfinished }
@@ -90,6 +102,8 @@ pub fn read_batch(folder: io.Folder) -> Batch {
     file = File { name: entry.name, stat: entry.stat }
     match examine(folder, file) {
       :accepted(observation) => batch.accepted.push(Accepted { file, observation })
+      :ahead(Observation { seen, keys }) =>
+        batch.rejected.push(Rejected { file, reason: "{seen} is in the future", keys })
       :rejected(reason) => batch.rejected.push(Rejected { file, reason })
       :unfinished => batch.has_unfinished = true
       :gone => {}
@@ -121,14 +135,17 @@ fn File.is_recent(self, now: Moment) -> Bool {
 }
 
 fn examine(folder: io.Folder, file: File) -> Verdict {
-  // An observation is what the file held, and is at most five minutes ahead of the clock.
-  claim if succeeds and result is :accepted(accepted) {
+  // An observation is what the file held, and is accepted if it's at most five minutes ahead.
+  claim if succeeds and result is :accepted(found) | :ahead(found) {
     (any observation.parse(contents) returned parsed {
-      parsed == accepted and io.Folder.read(_, file.name) returned contents
+      parsed == found and io.Folder.read(_, file.name) returned contents
     })
       and last Clock.now returned now
-      and accepted.seen - now <= 5m
+      and (result is :accepted(_)) == (found.seen - now <= 5m)
   }
+
+  // Whatever its date, a well-formed file's keys are passed on.
+  claim if succeeds and observation.parse returned _ { result is :accepted(_) | :ahead(_) }
 
   // A file that's still there is never passed over in silence.
   claim if succeeds and result is :gone {
@@ -153,7 +170,7 @@ fn examine(folder: io.Folder, file: File) -> Verdict {
   }
 
   // Otherwise a hold-down could end before its time had passed.
-  if parsed.seen - now > max_clock_skew { return :rejected("{parsed.seen} is in the future") }
+  if parsed.seen - now > max_clock_skew { return :ahead(parsed) }
   :accepted(parsed)
 }
 

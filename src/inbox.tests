@@ -105,6 +105,7 @@ test "an observation from the future is rejected" {
   folder.save("b.keys", seen_in(5m + 1s))
   batch = read_batch(folder)
   expect accepted_names(batch) == ["a.keys"] and reasons(batch)[0].ends_with("is in the future")
+  expect batch.rejected[0].keys == batch.accepted[0].observation.keys
 }
 
 test "a file of the largest size is accepted" {

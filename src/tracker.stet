@@ -83,6 +83,38 @@ pub fn Tracker.end_waits(edit self, reason: Reason) -> List<Change> {
   changes
 }
 
+// Retires those of a rejected file's keys that have the revoke bit. The file's date can't be used,
+// so they count as last seen at the newest observation.
+pub fn Tracker.revoke(edit self, keys: [Dnskey]) -> List<Change> {
+  claim every id: KeyId {
+    spec was = (old self).standing(id)
+    @standing(id)
+      == if is_revoked_in(keys, id) { was.after_one(:revoked_in_rejected_file) } else { was }
+  }
+
+  var changes = List<Change>()
+  for record in keys {
+    from = @state_of(record.id)
+    if not record.flags.is_revoked or from.is_retired() { continue }
+    entry = Entry {
+      flags: @keys.get(record.id)?.flags else record.flags.other_bits,
+      state: :revoked(@latest),
+    }
+
+    changes.push(Change {
+      key: entry.key(record.id),
+      from,
+      to: entry.state,
+      reason: :revoke_bit,
+      revoked_as: record,
+    })
+
+    @keys[record.id] = entry
+  }
+
+  changes
+}
+
 // Accepts observations from after `time` again. No wait survives it, since a wait's times would be
 // from two different clocks.
 pub fn Tracker.rewind(edit self, time: Moment) -> List<Change> {
@@ -178,11 +210,15 @@ fn sighting_of(listed: Flags?) -> Sighting {
 }
 
 spec fn sighting_in(keys: [Dnskey], id: KeyId) -> Sighting {
-  if any key in keys { key.id == id and key.flags.is_revoked } {
+  if is_revoked_in(keys, id) {
     :revoked
   } else if any key in keys { key.id == id and key.flags.is_key_signing() } {
     :present
   } else {
     :absent
   }
+}
+
+pub spec fn is_revoked_in(keys: [Dnskey], id: KeyId) -> Bool {
+  any key in keys { key.id == id and key.flags.is_revoked }
 }

@@ -2,9 +2,9 @@
 import logging
 import ./dnskey { KeyId }
 import ./history { Event }
-import ./inbox { Accepted, Batch }
+import ./inbox { Accepted, Batch, Rejected }
 import ./rollover { Policy }
-import ./tracker { Change, Tracker, event_of }
+import ./tracker { Change, Tracker, event_of, is_revoked_in }
 
 pub fn apply(edit tracker: Tracker, batch: Batch, now: Moment, policy: Policy) {
   // Every key goes through all of the batch's events, so the rules in history.stet hold for it.
@@ -17,10 +17,8 @@ pub fn apply(edit tracker: Tracker, batch: Batch, now: Moment, policy: Policy) {
   // however late it comes, and a key loses its trust in no other way.
   claim every id: KeyId {
     spec was = (old tracker).state_of(id)
-    tracker.state_of(id).is_retired() == (was.is_retired() or revokes(batch.accepted, id))
-      and if was.is_trusted() and not revokes(batch.accepted, id) {
-        tracker.state_of(id).is_trusted()
-      }
+    tracker.state_of(id).is_retired() == (was.is_retired() or revokes(batch, id))
+      and if was.is_trusted() and not revokes(batch, id) { tracker.state_of(id).is_trusted() }
   }
 
   // No wait goes on past a file that lacks the key.
@@ -60,6 +58,16 @@ pub fn apply(edit tracker: Tracker, batch: Batch, now: Moment, policy: Policy) {
         == opened.standing(id).after(file_events(batch.accepted[..at], has_rejected, id, policy))
     }
 
+    invariant every id: KeyId {
+      spec was = (old tracker).state_of(id)
+      spec is_revoked = any file in batch.accepted[..at] {
+        is_revoked_in(file.observation.keys, id)
+      }
+
+      tracker.state_of(id).is_retired() == (was.is_retired() or is_revoked)
+        and if was.is_trusted() and not is_revoked { tracker.state_of(id).is_trusted() }
+    }
+
     invariant every file in batch.accepted[..at] { file.observation.seen <= tracker.latest }
     invariant every id: KeyId {
       if tracker.state_of(id) is :add_pending(since) {
@@ -72,14 +80,34 @@ pub fn apply(edit tracker: Tracker, batch: Batch, now: Moment, policy: Policy) {
     if has_rejected { log_changes(tracker.end_waits(:rejected_file)) }
   }
 
+  spec observed = tracker
+  for at, rejected in batch.rejected {
+    invariant every id: KeyId {
+      tracker.standing(id) == observed.standing(id).after(closing_events(batch.rejected[..at], id))
+    }
+
+    invariant every id: KeyId {
+      if any file in batch.rejected[..at] { is_revoked_in(file.keys, id) } {
+        tracker.state_of(id).is_retired()
+      } else {
+        tracker.state_of(id) == observed.state_of(id)
+      }
+    }
+
+    log_changes(tracker.revoke(rejected.keys))
+  }
+
   prove every id: KeyId {
     tracker.standing(id)
       == (old tracker).standing(id).after(events_of(batch, id, old tracker.latest, now, policy))
   } by {
+    spec opening = opening_events(batch, old tracker.latest, now, policy)
+    spec files = file_events(batch.accepted, has_rejected, id, policy)
+    history.histories_join((old tracker).standing(id), opening, files)
     history.histories_join(
       (old tracker).standing(id),
-      opening_events(batch, old tracker.latest, now, policy),
-      file_events(batch.accepted, has_rejected, id, policy),
+      opening + files,
+      closing_events(batch.rejected, id),
     )
   }
 }
@@ -88,6 +116,7 @@ pub fn apply(edit tracker: Tracker, batch: Batch, now: Moment, policy: Policy) {
 spec fn events_of(batch: Batch, id: KeyId, latest: Moment, now: Moment, policy: Policy) -> [Event] {
   opening_events(batch, latest, now, policy)
     + file_events(batch.accepted, batch.rejected.size > 0, id, policy)
+    + closing_events(batch.rejected, id)
 }
 
 spec fn opening_events(batch: Batch, latest: Moment, now: Moment, policy: Policy) -> [Event] {
@@ -102,14 +131,17 @@ spec fn file_events(files: [Accepted], has_rejected: Bool, id: KeyId, policy: Po
   )
 }
 
+spec fn closing_events(files: [Rejected], id: KeyId) -> [Event] {
+  event_if(any file in files { is_revoked_in(file.keys, id) }, :revoked_in_rejected_file)
+}
+
 spec fn event_if(has_happened: Bool, event: Event) -> [Event] {
   if has_happened { [event] } else { [] }
 }
 
-pub spec fn revokes(files: [Accepted], id: KeyId) -> Bool {
-  any file in files {
-    any key in file.observation.keys { key.id == id and key.flags.is_revoked }
-  }
+pub spec fn revokes(batch: Batch, id: KeyId) -> Bool {
+  (any file in batch.accepted { is_revoked_in(file.observation.keys, id) })
+    or any file in batch.rejected { is_revoked_in(file.keys, id) }
 }
 
 spec fn is_listed_since(files: [Accepted], id: KeyId, since: Moment) -> Bool {

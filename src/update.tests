@@ -22,8 +22,8 @@ fn daily(first: Int, last: Int, keys: List<Dnskey>) -> Batch {
   batch_of(List.filled_by(last - first + 1, at => on_day(first + at, keys)))
 }
 
-fn with_rejected(take batch: Batch) -> Batch {
-  Batch { ..batch, rejected: [Rejected { file: file("bad.keys"), reason: "it's bad" }] }
+fn with_rejected(take batch: Batch, keys: List<Dnskey> = []) -> Batch {
+  Batch { ..batch, rejected: [Rejected { file: file("bad.keys"), reason: "it's bad", keys }] }
 }
 
 fn tracker_after(batches: [Batch]) -> Tracker {
@@ -102,6 +102,20 @@ test "no wait ends in a batch that has a rejected file, but a revocation still c
   expect tracker.state_of(key(1).id) == :valid
   expect tracker.state_of(key(2).id).is_retired()
   expect tracker.state_of(key(3).id) == :start
+}
+
+test "a file that's dated ahead revokes keys and restarts waits, and does nothing else" {
+  var tracker = tracker_after([
+    daily(0, 3, [key(1), key(2)]),
+    daily(4, 4, [key(1), key(2), key(3)]),
+    with_rejected(Batch {}, [key(1), key(1, 384), key(3), revoked(4), key(5)]),
+  ])
+  expect [1, 2, 3, 4, 5].map(number => tracker.state_of(key(u8(number)).id))
+    == [:revoked(day(4)), :valid, :start, :revoked(day(4)), :start]
+  expect logged("key=1034").ends_with(`reason="its revoke bit is set" revoked_tag=1161`)
+
+  apply(edit tracker, daily(5, 7, [key(2)]), day(100), policy)
+  expect logged("late").is_empty() and tracker.state_of(key(1).id) == :removed
 }
 
 test "after the date was far in the future, waits begin again and the rest is kept" {
