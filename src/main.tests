@@ -525,6 +525,24 @@ test "a file with any other fault revokes nothing" with scenarios {
   })
 }
 
+test "a key is trusted only if all the waiting files of that time have it" with scenarios {
+  on_machine(() => {
+    stop(start_on_day_3())
+    lacking = each("a", "b", "neither")
+    for name in ["a", "b"] {
+      keys: List<Str> = if name == lacking { [key_a] } else { [key_a, key_b] }
+      write_file("in/{name}.keys", key_set(day(4), keys))
+    }
+
+    is_restarted = start_daily().stderr().contains("hold-down restarted key=9264")
+    if lacking == "neither" {
+      expect anchors() == [key_a, key_b] and not is_restarted
+    } else {
+      expect anchors() == [key_a] and is_restarted
+    }
+  })
+}
+
 // What a generated file says about a key. A revocation ends its story, so it's the rarest.
 type Roll = Int where 0 <= it < 12
 type Hours = Int where 1 <= it <= 4
