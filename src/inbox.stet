@@ -126,7 +126,7 @@ pub fn read_batch(folder: io.Folder) -> Batch {
   batch
 }
 
-spec fn is_in_order(files: [Accepted]) -> Bool {
+pub spec fn is_in_order(files: [Accepted]) -> Bool {
   every at in 1..files.size { files[at - 1].observation.seen <= files[at].observation.seen }
 }
 

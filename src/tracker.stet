@@ -222,3 +222,7 @@ spec fn sighting_in(keys: [Dnskey], id: KeyId) -> Sighting {
 pub spec fn is_revoked_in(keys: [Dnskey], id: KeyId) -> Bool {
   any key in keys { key.id == id and key.flags.is_revoked }
 }
+
+pub spec fn lacks(observation: Observation, id: KeyId) -> Bool {
+  sighting_in(observation.keys, id) == :absent
+}

@@ -3,10 +3,12 @@ import logging
 import ./dnskey { KeyId }
 import ./history { Event }
 import ./inbox { Accepted, Batch, Rejected }
-import ./rollover { Policy }
-import ./tracker { Change, Tracker, event_of, is_revoked_in }
+import ./rollover { Policy, State }
+import ./tracker { Change, Tracker, event_of, is_revoked_in, lacks }
 
 pub fn apply(edit tracker: Tracker, batch: Batch, now: Moment, policy: Policy) {
+  proved require inbox.is_in_order(batch.accepted)
+
   // Every key goes through all of the batch's events, so the rules in history.stet hold for it.
   claim every id: KeyId {
     tracker.standing(id)
@@ -24,6 +26,16 @@ pub fn apply(edit tracker: Tracker, batch: Batch, now: Moment, policy: Policy) {
   // No wait goes on past a file that lacks the key.
   claim every id: KeyId {
     if tracker.state_of(id) is :add_pending(since) { is_listed_since(batch.accepted, id, since) }
+  }
+
+  // No key is trusted ahead of a file that's dated within its hold-down and lacks it.
+  claim every id: KeyId {
+    spec was = (old tracker).state_of(id)
+    if tracker.state_of(id).is_trusted() and not was.is_trusted() {
+      any last in batch.accepted {
+        ends_hold_down(last.observation.seen, batch, id, was, policy)
+      }
+    }
   }
 
   // A rejected file may have lacked any key, so no key gains trust or goes on waiting.
@@ -142,6 +154,15 @@ spec fn event_if(has_happened: Bool, event: Event) -> [Event] {
 pub spec fn revokes(batch: Batch, id: KeyId) -> Bool {
   (any file in batch.accepted { is_revoked_in(file.observation.keys, id) })
     or any file in batch.rejected { is_revoked_in(file.keys, id) }
+}
+
+// The key could have been waiting for a hold-down by `end`, and no file from that time lacks it.
+spec fn ends_hold_down(end: Moment, batch: Batch, id: KeyId, was: State, policy: Policy) -> Bool {
+  ((was is :add_pending(since) and end - since >= policy.hold_down)
+      or any first in batch.accepted { end - first.observation.seen >= policy.hold_down })
+    and every file in batch.accepted {
+      if 0s <= end - file.observation.seen <= policy.hold_down { not lacks(file.observation, id) }
+    }
 }
 
 spec fn is_listed_since(files: [Accepted], id: KeyId, since: Moment) -> Bool {
