@@ -4,9 +4,8 @@
 - **What if the state is lost and no anchor file of the program's shows it?** That's so if both are
   lost, or if no key had been trusted yet. It looks like a first start, so revocations are forgotten
   with only a warning. The other choice is to make the operator ask for every first start.
-- **Should a key be trusted ahead of a file that's already waiting?** If two files have the
-  hold-down's last moment and only one has the key, it's trusted if that one is applied first. A
-  half-written file holds back only files written in the last minute, and not one that's moved in.
+- **Should a key be trusted ahead of a file that's already waiting?** A half-written file holds back
+  only files written in the last minute, and not one that's moved in.
 - **Should there be an alarm when observations stop coming?** There's none, so a resolver that has
   stopped dropping files looks like a quiet zone, and a revocation would go unseen.
 
@@ -20,6 +19,7 @@
 5. An anchor file with no trusted key is never written. An alarm is raised instead.
 6. A restart or a crash loses no observation, and every hold-down resumes where it left off.
 7. A key's tag is the standard checksum, and its revoke bit is read apart from its other flags.
+8. No key is trusted ahead of a waiting observation that's dated within its hold-down and lacks it.
 
 ## Other rules
 - The resolver checks the signatures. It drops only key sets that it validated, with a revoke bit only
@@ -39,6 +39,8 @@
   stays in the state forever.
 - The files that are waiting are applied in order of time and then of name, and the anchor file is
   then written once. It's also put right at startup, and isn't touched if it's already right.
+- If any of the waiting files of one time lacks a key, that key's wait restarts, whatever their names.
+  All but the first of them are late.
 - An observation that's no newer than the newest one applied is late. It can revoke a key, or restart
   the wait of a key that it lacks, and does nothing else.
 - A late observation that arrives after trust was given doesn't undo it.

@@ -117,6 +117,7 @@ spec fn ends_with_hold_down(history: [Event]) -> Bool {
   history.last() is some(:observed(last)) and any start in 0..history.size {
     history[start] is :observed(first)
       and last.seen - first.seen >= last.policy.hold_down
+      and last.sighting == :present
       and is_newest(history, start, first.seen)
       and is_always_present(history, start, first.seen)
       and has_no_gap(history, start, first.seen, last.seen)
@@ -140,7 +141,8 @@ spec fn is_always_present(history: [Event], start: Int, since: Moment) -> Bool {
   require 0 <= start <= history.size
 
   every at in start..history.size {
-    history[at] is :observed(report) and (report.seen < since or report.sighting == :present)
+    history[at] is :observed(report)
+      and (report.seen < since or report.sighting is :present | :contested)
   }
 }
 

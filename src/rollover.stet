@@ -17,7 +17,11 @@ pub type State =
   | removed
 
 // What one observation says about a key.
-pub type Sighting = absent | present | revoked
+pub type Sighting =
+  | absent
+  | present
+  | contested  // It's present, but a file that's no newer and is still waiting lacks it.
+  | revoked
 
 pub type Reason =
   | new_key
@@ -72,7 +76,7 @@ pub fn State.step(self, sighting: Sighting, seen: Moment, latest: Moment, policy
   claim result.state.is_retired() == (@is_retired() or sighting == :revoked)
   claim if @is_trusted() { result.state.is_trusted() == (sighting != :revoked) }
 
-  // A key gains trust exactly when an unbroken wait reaches the hold-down.
+  // A key gains trust exactly when an unbroken wait reaches the hold-down, and isn't contested.
   claim if not @is_trusted() {
     result.state.is_trusted()
       == (self is :add_pending(since)
@@ -82,12 +86,12 @@ pub fn State.step(self, sighting: Sighting, seen: Moment, latest: Moment, policy
   }
 
   // A new key begins to wait as soon as it's seen.
-  claim if self == :start and sighting == :present and seen > latest {
+  claim if self == :start and sighting is :present | :contested and seen > latest {
     result.state == :add_pending(seen)
   }
 
   // A gap restarts the wait.
-  claim if self is :add_pending(_) and sighting == :present {
+  claim if self is :add_pending(_) and sighting is :present | :contested {
     if seen - latest > policy.query_interval { result.state == :add_pending(seen) }
   }
 
@@ -123,7 +127,7 @@ fn State.step_in_order(
     :add_pending(_) if gap > policy.query_interval => {
       Step { state: :add_pending(seen), reason: :gap(gap) }
     }
-    :add_pending(since) if seen - since >= policy.hold_down => {
+    :add_pending(since) if sighting == :present and seen - since >= policy.hold_down => {
       Step { state: :valid, reason: :hold_down_passed }
     }
     :valid if not is_listed => Step { state: :missing, reason: :absent }

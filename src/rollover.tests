@@ -36,6 +36,12 @@ test "a gap a microsecond too long restarts the wait, even on its last day" {
     == Step { state: :add_pending(day(30)), reason: :gap(24h + 1us) }
 }
 
+test "a contested key is like one that's present, except that its hold-down can't end" {
+  expect on_day(30, :add_pending(day(0)), :contested) == :add_pending(day(0))
+  state = each(State.start, :add_pending(day(1)), :valid, :missing, :revoked(day(0)), :removed)
+  expect on_day(30, state, :contested) == on_day(30, state, :present)
+}
+
 test "a gap doesn't affect a trusted key" {
   expect State.valid.step(:present, day(400), day(1), policy) == Step { state: :valid }
 }

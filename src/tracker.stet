@@ -43,8 +43,15 @@ pub spec fn Tracker.standing(self, id: KeyId) -> Standing {
 }
 
 // What an observation is in the history of one key.
-pub spec fn event_of(observation: Observation, id: KeyId, policy: Policy) -> Event {
-  :observed(Report { seen: observation.seen, sighting: sighting_in(observation.keys, id), policy })
+pub spec fn event_of(
+  observation: Observation,
+  id: KeyId,
+  is_contested: Bool,
+  policy: Policy,
+) -> Event {
+  listed = sighting_in(observation.keys, id)
+  sighting: Sighting = if listed == :present and is_contested { :contested } else { listed }
+  :observed(Report { seen: observation.seen, sighting, policy })
 }
 
 fn state_in(keys: Map<KeyId, Entry>, id: KeyId) -> State { keys.get(id)?.state else :start }
@@ -54,15 +61,25 @@ pub fn Entry.key(self, id: KeyId) -> Dnskey {
   Dnskey { flags: Flags { is_revoked: false, other_bits: @flags }, id }
 }
 
-pub fn Tracker.observe(edit self, observation: Observation, policy: Policy) -> List<Change> {
+// `waiting` are the observations that are no newer, and are yet to be applied. A key that one of
+// them lacks can't gain trust.
+pub fn Tracker.observe(
+  edit self,
+  observation: Observation,
+  policy: Policy,
+  waiting: [Observation] = [],
+) -> List<Change> {
   // Every key takes one step, whether or not it's in the observation.
   claim every id: KeyId {
-    @standing(id) == (old self).standing(id).after_one(event_of(observation, id, policy))
+    spec is_contested = any other in waiting { lacks(other, id) }
+    @standing(id)
+      == (old self).standing(id).after_one(event_of(observation, id, is_contested, policy))
   }
 
   listed = listed_flags(observation.keys)
   add_new_keys(edit @keys, listed)
-  changes = step_keys(edit @keys, listed, observation.seen, @latest, policy)
+  contested = contested_keys(listed, waiting)
+  changes = step_keys(edit @keys, listed, contested, observation.seen, @latest, policy)
   @keys.retain((_, entry) => entry.state != :start)
   @latest = max(@latest, observation.seen)
   changes
@@ -138,14 +155,15 @@ fn add_new_keys(edit keys: Map<KeyId, Entry>, listed: Map<KeyId, Flags>) {
 fn step_keys(
   edit keys: Map<KeyId, Entry>,
   listed: Map<KeyId, Flags>,
+  contested: Set<KeyId>,
   seen: Moment,
   latest: Moment,
   policy: Policy,
 ) -> List<Change> {
   claim every id: KeyId { keys.has(id) == (old keys).has(id) }
   claim every id, entry in keys {
-    entry.state
-      == state_in(old keys, id).step(sighting_of(listed.get(id)), seen, latest, policy).state
+    spec sighting = sighting_of(listed.get(id), contested.has(id))
+    entry.state == state_in(old keys, id).step(sighting, seen, latest, policy).state
   }
 
   var changes = List<Change>()
@@ -153,11 +171,12 @@ fn step_keys(
     // The prover finds this by itself, but only after a long search.
     invariant every other: KeyId { keys.has(other) == (old keys).has(other) }
     invariant every other, was in old keys {
+      spec sighting = sighting_of(listed.get(other), contested.has(other))
       state_in(keys, other)
         == if _rest.has(other) {
           was.state
         } else {
-          was.state.step(sighting_of(listed.get(other)), seen, latest, policy).state
+          was.state.step(sighting, seen, latest, policy).state
         }
     }
 
@@ -166,7 +185,7 @@ fn step_keys(
       entry.flags = newest.other_bits
     }
 
-    step = entry.state.step(sighting_of(flags), seen, latest, policy)
+    step = entry.state.step(sighting_of(flags, contested.has(id)), seen, latest, policy)
     if step.reason is some(reason) {
       revoked_as = if reason is :revoke_bit {
         flags.map(newest => Dnskey { flags: newest, id })
@@ -192,7 +211,7 @@ fn step_keys(
 // The flags of each key that's revoked or could be a trust anchor. If a key is listed both with and
 // without the revoke bit, it's revoked.
 fn listed_flags(keys: [Dnskey]) -> Map<KeyId, Flags> {
-  claim every id: KeyId { sighting_of(result.get(id)) == sighting_in(keys, id) }
+  claim every id: KeyId { sighting_of(result.get(id), false) == sighting_in(keys, id) }
 
   var listed = Map<KeyId, Flags>()
   for key in keys {
@@ -204,9 +223,29 @@ fn listed_flags(keys: [Dnskey]) -> Map<KeyId, Flags> {
   listed
 }
 
-fn sighting_of(listed: Flags?) -> Sighting {
+// The listed keys that one of the waiting observations lacks.
+fn contested_keys(listed: Map<KeyId, Flags>, waiting: [Observation]) -> Set<KeyId> {
+  claim every id, _ in listed {
+    result.has(id) == any other in waiting { lacks(other, id) }
+  }
+
+  if waiting.is_empty() { return Set() }
+  var in_all = listed
+  for at, other in waiting {
+    invariant every id, _ in listed {
+      in_all.has(id) == every earlier in waiting[..at] { not lacks(earlier, id) }
+    }
+
+    in_other = listed_flags(other.keys)
+    in_all.retain((id, _) => in_other.has(id))
+  }
+
+  Set.of(listed.keys().filter(id => not in_all.has(id)))
+}
+
+fn sighting_of(listed: Flags?, is_contested: Bool) -> Sighting {
   flags = listed else return :absent
-  if flags.is_revoked { :revoked } else { :present }
+  if flags.is_revoked { :revoked } else if is_contested { :contested } else { :present }
 }
 
 spec fn sighting_in(keys: [Dnskey], id: KeyId) -> Sighting {

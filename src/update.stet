@@ -3,6 +3,7 @@ import logging
 import ./dnskey { KeyId }
 import ./history { Event }
 import ./inbox { Accepted, Batch, Rejected }
+import ./observation { Observation }
 import ./rollover { Policy, State }
 import ./tracker { Change, Tracker, event_of, is_revoked_in, lacks }
 
@@ -67,7 +68,7 @@ pub fn apply(edit tracker: Tracker, batch: Batch, now: Moment, policy: Policy) {
   for at, accepted in batch.accepted {
     invariant every id: KeyId {
       tracker.standing(id)
-        == opened.standing(id).after(file_events(batch.accepted[..at], has_rejected, id, policy))
+        == opened.standing(id).after(file_events(batch.accepted[..at], batch, id, policy))
     }
 
     invariant every id: KeyId {
@@ -84,11 +85,26 @@ pub fn apply(edit tracker: Tracker, batch: Batch, now: Moment, policy: Policy) {
     invariant every id: KeyId {
       if tracker.state_of(id) is :add_pending(since) {
         is_listed_since(batch.accepted[..at], id, since)
+          and ((old tracker).state_of(id) == :add_pending(since)
+            or any first in batch.accepted { first.observation.seen == since })
+      }
+    }
+
+    invariant every id: KeyId {
+      spec was = (old tracker).state_of(id)
+      if tracker.state_of(id).is_trusted() and not was.is_trusted() {
+        any last in batch.accepted {
+          ends_hold_down(last.observation.seen, batch, id, was, policy)
+        }
       }
     }
 
     log_observation(accepted, tracker.latest)
-    log_changes(tracker.observe(accepted.observation, policy))
+
+    // A late file gives no trust, so only the first file of each time has to look ahead.
+    is_new = accepted.observation.seen > tracker.latest
+    waiting = if is_new { still_waiting(batch, at) } else { [] }
+    log_changes(tracker.observe(accepted.observation, policy, waiting))
     if has_rejected { log_changes(tracker.end_waits(:rejected_file)) }
   }
 
@@ -114,7 +130,7 @@ pub fn apply(edit tracker: Tracker, batch: Batch, now: Moment, policy: Policy) {
       == (old tracker).standing(id).after(events_of(batch, id, old tracker.latest, now, policy))
   } by {
     spec opening = opening_events(batch, old tracker.latest, now, policy)
-    spec files = file_events(batch.accepted, has_rejected, id, policy)
+    spec files = file_events(batch.accepted, batch, id, policy)
     history.histories_join((old tracker).standing(id), opening, files)
     history.histories_join(
       (old tracker).standing(id),
@@ -124,10 +140,33 @@ pub fn apply(edit tracker: Tracker, batch: Batch, now: Moment, policy: Policy) {
   }
 }
 
+// The observations that are no newer than the one at `at`, but will be applied after it.
+fn still_waiting(batch: Batch, at: Int) -> List<Observation> {
+  proved require 0 <= at < batch.accepted.size and inbox.is_in_order(batch.accepted)
+  proved require every file in batch.accepted[..at] {
+    file.observation.seen < batch.accepted[at].observation.seen
+  }
+
+  claim every id: KeyId {
+    spec first = batch.accepted[at].observation
+    (lacks(first, id) or any other in result { lacks(other, id) })
+      == is_contested(batch, id, first.seen)
+  }
+
+  seen = batch.accepted[at].observation.seen
+  var waiting = List<Observation>()
+  for file in batch.accepted[at + 1..] {
+    if file.observation.seen > seen { break }
+    waiting.push(file.observation)
+  }
+
+  waiting
+}
+
 // What a batch adds to the history of one key. `latest` is the newest observation before it.
 spec fn events_of(batch: Batch, id: KeyId, latest: Moment, now: Moment, policy: Policy) -> [Event] {
   opening_events(batch, latest, now, policy)
-    + file_events(batch.accepted, batch.rejected.size > 0, id, policy)
+    + file_events(batch.accepted, batch, id, policy)
     + closing_events(batch.rejected, id)
 }
 
@@ -137,10 +176,17 @@ spec fn opening_events(batch: Batch, latest: Moment, now: Moment, policy: Policy
     + event_if(batch.rejected.size > 0, :rejected_file)
 }
 
-spec fn file_events(files: [Accepted], has_rejected: Bool, id: KeyId, policy: Policy) -> [Event] {
+spec fn file_events(files: [Accepted], batch: Batch, id: KeyId, policy: Policy) -> [Event] {
   files.flat_map(
-    file => [event_of(file.observation, id, policy)] + event_if(has_rejected, :rejected_file)
+    file => [event_of(file.observation, id, is_contested(batch, id, file.observation.seen), policy)]
+      + event_if(batch.rejected.size > 0, :rejected_file)
   )
+}
+
+spec fn is_contested(batch: Batch, id: KeyId, seen: Moment) -> Bool {
+  any file in batch.accepted {
+    file.observation.seen == seen and lacks(file.observation, id)
+  }
 }
 
 spec fn closing_events(files: [Rejected], id: KeyId) -> [Event] {
@@ -167,7 +213,7 @@ spec fn ends_hold_down(end: Moment, batch: Batch, id: KeyId, was: State, policy:
 
 spec fn is_listed_since(files: [Accepted], id: KeyId, since: Moment) -> Bool {
   every file in files {
-    file.observation.seen < since or any key in file.observation.keys { key.id == id }
+    file.observation.seen < since or not lacks(file.observation, id)
   }
 }
 

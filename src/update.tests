@@ -135,13 +135,23 @@ test "a clock that's briefly wrong doesn't end a wait" {
   expect tracker.state_of(key(1).id) == :add_pending(day(1))
 }
 
-test "of two files with the same time, the second is late" {
+test "of two files with the same time, either can end a wait or revoke the key" {
   waited = daily(0, 2, [key(1)])
   (has_key, lacks_key) = (on_day(3, [key(1)]), on_day(3, []))
   expect tracker_after([waited, batch_of([lacks_key, has_key])]).state_of(key(1).id) == :start
-  expect tracker_after([waited, batch_of([has_key, lacks_key])]).state_of(key(1).id) == :valid
+  expect tracker_after([waited, batch_of([has_key, lacks_key])]).state_of(key(1).id) == :start
   expect tracker_after([waited, batch_of([has_key, on_day(3, [revoked(1)])])]).state_of(key(1).id)
     == :revoked(day(3))
+}
+
+test "each key is judged by all the files of one time, and one that comes afterward is too late" {
+  // With flags of 256, a key doesn't count as present.
+  files = List.filled_by(3, _ => on_day(3, [key(1, each(257, 256)), key(2, each(257, 256))]))
+  tracker = tracker_after([daily(0, 2, [key(1), key(2)]), batch_of(files), daily(3, 3, [])])
+  for waiting in [key(1), key(2)] {
+    is_in_all = files.all(observation => observation.keys.has(waiting))
+    expect tracker.state_of(waiting.id) == if is_in_all { :valid } else { :start }
+  }
 }
 
 type Day = Int where 0 <= it <= 8
