@@ -2,6 +2,7 @@
 import file_details
 import io
 import sim
+import system { FileTime }
 import server/scenarios {
   CommandResult, HostProcess, checkpoint, move_clock, power_loss, read_file, run_command,
   start_command, wait, write_file,
@@ -540,6 +541,40 @@ test "a key is trusted only if all the waiting files of that time have it" with 
     } else {
       expect anchors() == [key_a] and is_restarted
     }
+  })
+}
+
+fn move_in(name: Str, contents: Str, modified: Moment) {
+  io.save("spooled", contents)
+  file_details.set_times("spooled", FileTime.of(modified), FileTime.of(modified))
+  io.rename("spooled", "in/{name}")
+}
+
+fn without_end(seen: Moment, keys: [Str]) -> Text { key_set(seen, keys).trim_suffix("end\n") }
+
+test "a file that's moved in waits for a half-written one that lacks a key" with scenarios {
+  on_machine(() => {
+    _ = start_on_day_3()
+    write_file("in/half.keys", without_end(day(3) + 12h, [key_a]))
+    move_in("moved.keys", key_set(day(4), [key_a, key_b]), date() - 1h)
+    wait(2s)
+    write_file("in/half.keys", key_set(day(3) + 12h, [key_a]))
+    wait(1s)
+    expect anchors() == [key_a]
+    expect (read_file("anchors") else "").contains("; key 9264: add_pending since {day(4)}")
+  })
+}
+
+test "a file that's moved in waits for a half-written one that has the key" with scenarios {
+  on_machine(() => {
+    process = start_on_day_3()
+    write_file("in/half.keys", without_end(day(3) + 12h, [key_a, key_b]))
+    move_in("moved.keys", key_set(day(4), [key_a, key_b]), date() - 1h)
+    wait(2s)
+    expect anchors() == [key_a]
+    write_file("in/half.keys", key_set(day(3) + 12h, [key_a, key_b]))
+    wait(1s)
+    expect anchors() == [key_a, key_b] and not process.stderr().contains("late observation")
   })
 }
 
