@@ -578,6 +578,54 @@ test "a file that's moved in waits for a half-written one that has the key" with
   })
 }
 
+test "however a file arrives, it gives no trust ahead of a half-written one that lacks the key"
+    with scenarios {
+  on_machine(() => {
+    process = start_on_day_3()
+    is_stopped = each(false, true)
+    if is_stopped { stop(process) }
+
+    seen = each(day(3) + 12h, day(4))
+    write_file("in/half.keys", without_end(seen, [key_a]))
+    move_in("moved.keys", key_set(day(4), [key_a, key_b]), date() + each(-1h, -59s, 0s, 1h))
+    if is_stopped { _ = start_daily() }
+    wait(50s)
+    expect read_file("in/moved.keys") is not none
+
+    if each(false, true) { write_file("in/half.keys", key_set(seen, [key_a])) }
+    wait(30s)
+    expect read_file("in/moved.keys") is none and anchors() == [key_a]
+  })
+}
+
+test "a file waits for little over a minute from when it's found, whatever else arrives"
+    with scenarios {
+  on_machine(() => {
+    _ = start_on_day_3()
+    observe_day(4, [key_a, key_b])
+    write_file("in/half.keys", "")
+    revocation = key_set(day(5), [key_a_revoked, key_b])
+    move_in("moved.keys", revocation, date() - 1h)
+    move_clock(each(0s, -1h))
+
+    meanwhile = each(0..4)
+    for round in 0..15 {
+      write_file("in/half.keys", "")
+      match meanwhile {
+        0 => move_in("{round}.keys", key_set(day(4) + 1m * round, [key_b]), date())
+        1 => move_in("{round}.keys", key_set(day(5), [key_b]), date())
+        2 => if round < 12 { move_in("moved.keys", revocation, date()) }
+        else => {}
+      }
+
+      wait(5s)
+      if round == 10 { expect read_file("in/moved.keys") is not none }
+    }
+
+    expect anchors() == [key_b]
+  })
+}
+
 // What a generated file says about a key. A revocation ends its story, so it's the rarest.
 type Roll = Int where 0 <= it < 12
 type Hours = Int where 1 <= it <= 4
