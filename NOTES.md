@@ -4,8 +4,6 @@
 - **What if the state is lost and no anchor file of the program's shows it?** That's so if both are
   lost, or if no key had been trusted yet. It looks like a first start, so revocations are forgotten
   with only a warning. The other choice is to make the operator ask for every first start.
-- **Should a key be trusted ahead of a file that's already waiting?** A half-written file holds back
-  only files written in the last minute, and not one that's moved in.
 - **Should there be an alarm when observations stop coming?** There's none, so a resolver that has
   stopped dropping files looks like a quiet zone, and a revocation would go unseen.
 
@@ -47,8 +45,9 @@
 - A file is rejected if it's malformed, unreadable, not a regular file, over 1 MiB, or dated
   more than five minutes ahead. One with no `end` is first given a minute since it was last written.
   It replaces any file of the same name in `rejected/`.
-- While a file is unfinished, any that was written in the last minute waits for it, along with those
-  that were seen after that one. So even a revocation can be held up for a little over a minute.
+- While a file is unfinished, the whole ones wait for it, whatever their modified times. So even a
+  revocation can be held up, for little over a minute from when this run of the program first finds
+  it whole. When one file's wait is up, those that are no newer go with it.
 - A rejected file restarts every wait, since it may have lacked the key, and the files that were
   waiting with it count toward none.
 - If a rejected file's only fault is its date, its revocations count, and are saved before it's moved.

@@ -72,12 +72,13 @@ pub fn run(inbox_path: Path, store: Store, policy: Policy) {
   var watch = file_watch.watch_tree(inbox_path, ["/{inbox.rejected_folder}"])
   folder = io.Folder.open_to_edit(inbox_path)
   var tracker = load(store)
+  var held = inbox.HeldSince()
 
   // The last run may have stopped between saving the state and replacing the anchor file.
   var is_first_round = true
   loop {
     check_in_place(folder, inbox_path)
-    batch = inbox.read_batch(folder)
+    batch = inbox.read_batch(folder, edit held, Clock.monotonic())
     if is_first_round or not batch.is_empty() {
       update.apply(edit tracker, batch, Clock.now(), policy)
       store.commit(tracker)

@@ -8,7 +8,8 @@ pub const rejected_folder = "rejected"
 // A key set has to fit in a DNS message of 64 KiB, so this is generous.
 const max_file_bytes = 1 << 20
 
-// How long a file may go unwritten before it's taken to have been abandoned halfway.
+// How long a file may go unwritten before it's taken to have been abandoned halfway, and so how
+// long the others wait for it.
 pub const time_to_finish = 1m
 
 // How far the resolver's clock may be ahead of ours.
@@ -37,12 +38,17 @@ pub fn Batch.is_empty(self) -> Bool {
   @accepted.is_empty() and @rejected.is_empty()
 }
 
+// For each observation's time, when a file with that time was first held back. A modified time
+// can't tell that, since a move keeps it. Files of one time share a wait, so that they're never
+// parted.
+pub type HeldSince = Map<Moment, MonotonicTime>
+
 type Verdict = accepted(Observation) | ahead(Observation) | rejected(LogLine) | unfinished | gone
 
 pub fn is_observation(name: Str) -> Bool { name.ends_with(".keys") and not name.starts_with(".") }
 
-// Reads the observations in the folder, and changes nothing.
-pub fn read_batch(folder: io.Folder) -> Batch {
+// Reads the observations in the folder, and changes no file.
+pub fn read_batch(folder: io.Folder, edit held: HeldSince, now: MonotonicTime) -> Batch {
   claim never uses files except [files.read]
   claim if succeeds { is_in_order(result.accepted) }
 
@@ -59,8 +65,8 @@ pub fn read_batch(folder: io.Folder) -> Batch {
     }
   }
 
-  // Each observation is what `examine` made of its file. None is left out, unless some file is
-  // unfinished, and a rejection never is.
+  // Each observation is what `examine` made of its file. One is left out only if some file is
+  // unfinished, it hasn't waited a minute, and it's newer than the rest. A rejection never is.
   claim if succeeds {
     every each in result.accepted { examine(_, each.file) returned :accepted(each.observation) }
   }
@@ -68,14 +74,22 @@ pub fn read_batch(folder: io.Folder) -> Batch {
   claim if succeeds {
     every examine(_, file) returned verdict {
       match verdict {
-        :accepted(observation) =>
-          result.has_unfinished or result.accepted.has(Accepted { file, observation })
+        :accepted(observation) => result.accepted.has(Accepted { file, observation })
+          or (result.has_unfinished
+            and not has_waited(old held, observation.seen, now)
+            and every each in result.accepted { each.observation.seen < observation.seen })
         :ahead(observation) => any each in result.rejected { each.keys == observation.keys }
         :rejected(_) => result.rejected.size > 0
         :unfinished => result.has_unfinished
         :gone => true
       }
     }
+  }
+
+  // Whatever its modified time, a file gets past an unfinished one only once it or a newer one has
+  // waited, or beside a rejected file.
+  claim if succeeds and result.has_unfinished and result.rejected.is_empty() {
+    if result.accepted.last() is some(newest) { has_waited(old held, newest.observation.seen, now) }
   }
 
   // No file is rejected, and none is held back, except on `examine`'s word.
@@ -90,7 +104,6 @@ pub fn read_batch(folder: io.Folder) -> Batch {
 
   claim if succeeds and result.has_unfinished { examine returned :unfinished }
 
-  started = Clock.now()
   var batch = Batch {}
   for entry in folder.list() {
     // The prover finds this by itself, but only after a long search.
@@ -119,11 +132,26 @@ pub fn read_batch(folder: io.Folder) -> Batch {
   // An unfinished file may lack a key whose hold-down a newer one would end, so the newer ones wait
   // for as long as it has to finish. Beside a rejected file they needn't, since they can't end one.
   if batch.has_unfinished and batch.rejected.is_empty() {
-    first_recent = batch.accepted.find_where(each => each.file.is_recent(started))
-    if first_recent is some(at) { batch.accepted.truncate(at) }
+    hold_back(edit batch.accepted, edit held, now)
+  } else {
+    held.clear()
   }
 
   batch
+}
+
+// Leaves just the files that have waited long enough, and the older ones that have to go before
+// them.
+fn hold_back(edit files: List<Accepted>, edit held: HeldSince, now: MonotonicTime) {
+  last_due = files.find_last_where(each => has_waited(held, each.observation.seen, now))
+  waiting = files.split_off(if last_due is some(at) { at + 1 } else { 0 })
+  held = Map.of(waiting, each => (each.observation.seen, held.get(each.observation.seen) else now))
+}
+
+fn has_waited(held: HeldSince, seen: Moment, now: MonotonicTime) -> Bool {
+  claim result == (held.has(seen) and now - held[seen] >= 1m)
+
+  held.get(seen) is some(since) and now - since >= time_to_finish
 }
 
 pub spec fn is_in_order(files: [Accepted]) -> Bool {

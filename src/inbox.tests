@@ -8,6 +8,11 @@ with Fs, Disk, FileInfo, FileControl = FakeDisk.new(), Clock = FakeClock.new()
 
 fn open_inbox() -> io.Folder { io.Folder.open_or_create("in") }
 
+fn first_batch(folder: io.Folder) -> Batch {
+  var held = HeldSince()
+  read_batch(folder, edit held, Clock.monotonic())
+}
+
 fn seen_in(offset: Duration) -> Text { "seen {Clock.now() + offset}\n257 8 AAE=\nend\n" }
 
 fn accepted_names(batch: Batch) -> List<Text> { batch.accepted.map(each => each.file.name) }
@@ -18,7 +23,7 @@ test "observations come in the order in which they were seen, and are then delet
   folder = open_inbox()
   folder.save("a.keys", seen_in(-1h))
   folder.save("b.keys", seen_in(-2h))
-  batch = read_batch(folder)
+  batch = first_batch(folder)
   expect accepted_names(batch) == ["b.keys", "a.keys"]
   clear(folder, batch)
   expect folder.list_names().is_empty()
@@ -28,7 +33,7 @@ test "observations with the same time come in order of name" {
   folder = open_inbox()
   contents = seen_in(-1h)
   for name in ["b.keys", "c.keys", "a.keys"] { folder.save(name, contents) }
-  expect accepted_names(read_batch(folder)) == ["a.keys", "b.keys", "c.keys"]
+  expect accepted_names(first_batch(folder)) == ["a.keys", "b.keys", "c.keys"]
 }
 
 test "other names and folders are left alone" {
@@ -38,7 +43,7 @@ test "other names and folders are left alone" {
     folder.save(name, seen_in(0s))
   }
 
-  batch = read_batch(folder)
+  batch = first_batch(folder)
   expect batch.is_empty() and not batch.has_unfinished
 }
 
@@ -49,7 +54,7 @@ test "a file that can't be used is set aside" {
   folder.save("3.keys", seen_in(0s), mode: 0o200)
   file_details.make_symlink("1.keys", "in/4.keys")
   file_details.make_pipe("in/5.keys", 0o600)
-  batch = read_batch(folder)
+  batch = first_batch(folder)
   expect reasons(batch) == [
     "line 1: expected `seen` and an RFC 3339 time",
     "it's larger than 1 MiB",
@@ -67,7 +72,7 @@ test "a hard link to a file that was set aside before is set aside too" {
   io.save("spooled", "nonsense\nend")
   for _ in 0..2 {
     file_details.make_hard_link("spooled", "in/a.keys")
-    clear(folder, read_batch(folder))
+    clear(folder, first_batch(folder))
     expect folder.list_names() == ["rejected"]
   }
 }
@@ -94,8 +99,8 @@ test "a batch is read only once, whatever is in it and whatever was set aside be
   }
 
   dropped = folder.stat("a.keys")
-  clear(folder, read_batch(folder))
-  expect read_batch(folder).is_empty()
+  clear(folder, first_batch(folder))
+  expect first_batch(folder).is_empty()
   if arrival != :usable { expect folder.stat("rejected/a.keys") == dropped }
 }
 
@@ -103,7 +108,7 @@ test "an observation from the future is rejected" {
   folder = open_inbox()
   folder.save("a.keys", seen_in(5m))
   folder.save("b.keys", seen_in(5m + 1s))
-  batch = read_batch(folder)
+  batch = first_batch(folder)
   expect accepted_names(batch) == ["a.keys"] and reasons(batch)[0].ends_with("is in the future")
   expect batch.rejected[0].keys == batch.accepted[0].observation.keys
 }
@@ -111,29 +116,44 @@ test "an observation from the future is rejected" {
 test "a file of the largest size is accepted" {
   folder = open_inbox()
   folder.save("a.keys", seen_in(0s).pad_end(1 << 20))
-  expect accepted_names(read_batch(folder)) == ["a.keys"]
+  expect accepted_names(first_batch(folder)) == ["a.keys"]
 }
 
 test "an unfinished file gets a minute" {
   folder = open_inbox()
   folder.save("a.keys", "seen {Clock.now()}\n")
   _ = tasks.sleep(59s)
-  expect read_batch(folder).is_empty() and read_batch(folder).has_unfinished
+  expect first_batch(folder).is_empty() and first_batch(folder).has_unfinished
   _ = tasks.sleep(2s)
-  expect reasons(read_batch(folder)) == ["its last line isn't `end`"]
+  expect reasons(first_batch(folder)) == ["its last line isn't `end`"]
 }
 
-test "recent files wait for an unfinished one, and so do those that were seen after them" {
+test "files wait a minute for an unfinished one, and then older ones go with them" {
   folder = open_inbox()
-  folder.save("first.keys", seen_in(-3h))
-  folder.save("third.keys", seen_in(-1h))
+  var held = HeldSince()
+  folder.save("second.keys", seen_in(-2h))
   _ = tasks.sleep(61s)
   folder.save("half.keys", "")
-  folder.save("second.keys", seen_in(-2h))
-  expect accepted_names(read_batch(folder)) == ["first.keys"]
+  expect read_batch(folder, edit held, Clock.monotonic()).is_empty()
 
+  _ = tasks.sleep(59s)
+  folder.save("half.keys", "")
+  folder.save("first.keys", seen_in(-3h))
+  folder.save("third.keys", seen_in(-1h))
+  folder.save("tied.keys", folder.read("second.keys"))
+  expect read_batch(folder, edit held, Clock.monotonic()).is_empty()
+
+  _ = tasks.sleep(1s)
+  expect accepted_names(read_batch(folder, edit held, Clock.monotonic()))
+    == ["first.keys", "second.keys", "tied.keys"]
+}
+
+test "no file waits beside a rejected one" {
+  folder = open_inbox()
+  folder.save("half.keys", "")
+  folder.save("whole.keys", seen_in(-1h))
   folder.save("bad.keys", "nonsense\nend")
-  expect accepted_names(read_batch(folder)) == ["first.keys", "second.keys", "third.keys"]
+  expect accepted_names(first_batch(folder)) == ["whole.keys"]
 }
 
 test "a file that's gone by the time it's read isn't held against any key" {
@@ -147,7 +167,7 @@ test "a file that's gone by the time it's read isn't held against any key" {
 test "a file that was replaced after it was read isn't deleted or set aside" {
   folder = open_inbox()
   folder.save("a.keys", each(seen_in(-1h), "nonsense\nend"))
-  batch = read_batch(folder)
+  batch = first_batch(folder)
   newer = seen_in(0s)
   folder.save("a.keys", newer)
   clear(folder, batch)
