@@ -598,6 +598,32 @@ test "however a file arrives, it gives no trust ahead of a half-written one that
   })
 }
 
+test "a file that takes minutes to write holds back trust in just the keys that it may lack"
+    with scenarios {
+  on_machine(() => {
+    _ = start_on_day_3()
+    noon = day(3) + 12h
+    (so_far, is_trusted) = each(
+      (without_end(noon, [key_a]), false),
+      (without_end(day(4), [key_a]), false),
+      (without_end(noon, [key_a]) + key_b, false),  // Its last line may yet grow.
+      ("seen 2020-01", false),
+      (without_end(noon, [key_a, key_b]), true),
+      (without_end(noon, [key_b]) + "257 1", true),
+      (without_end(day(5), [key_a]), true),
+    )
+
+    write_file("in/half.keys", so_far)
+    observe_day(4, [key_a, key_b])
+    for _ in 0..4 {
+      wait(30s)
+      write_file("in/half.keys", so_far)
+    }
+
+    expect read_file("in/day4.keys") is none and anchors().has(key_b) == is_trusted
+  })
+}
+
 test "a file waits for little over a minute from when it's found, whatever else arrives"
     with scenarios {
   on_machine(() => {
