@@ -6,6 +6,9 @@
   with only a warning. The other choice is to make the operator ask for every first start.
 - **Should there be an alarm when observations stop coming?** There's none, so a resolver that has
   stopped dropping files looks like a quiet zone, and a revocation would go unseen.
+- **Is a file that takes over a minute to write still a waiting observation?** It's taken to be. The
+  others are applied after their minute, but a key that it doesn't list yet gains no trust from them.
+  So a file that's forever being rewritten could keep a new key waiting. The other choice is to trust it.
 
 ## Rules that must always hold
 1. A key is trusted only after it was in every observation for a full hold-down, with no gap longer
@@ -48,6 +51,8 @@
 - While a file is unfinished, the whole ones wait for it, whatever their modified times. So even a
   revocation can be held up, for little over a minute from when this run of the program first finds
   it whole. When one file's wait is up, those that are no newer go with it.
+- If a file is still unfinished then, an observation can't end a key's hold-down unless that file
+  already lists the key, or has a later date. The key goes on waiting until the next observation.
 - A rejected file restarts every wait, since it may have lacked the key, and the files that were
   waiting with it count toward none.
 - If a rejected file's only fault is its date, its revocations count, and are saved before it's moved.

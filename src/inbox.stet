@@ -28,7 +28,7 @@ pub data Rejected {
 pub data Batch {
   accepted: List<Accepted> = [],  // in the order in which they were seen
   rejected: List<Rejected> = [],
-  has_unfinished: Bool = false,
+  unfinished: List<Observation> = [],  // what each unfinished file says so far
 }
 
 pub fn Batch.is_empty(self) -> Bool {
@@ -38,12 +38,19 @@ pub fn Batch.is_empty(self) -> Bool {
   @accepted.is_empty() and @rejected.is_empty()
 }
 
-// For each observation's time, when a file with that time was first held back. A modified time
-// can't tell that, since a move keeps it. Files of one time share a wait, so that they're never
-// parted.
+// When the files of each time were first held back. A modified time can't tell that, since a move
+// keeps it. Files of one time share a wait, so that none of them gets ahead of the others.
 pub type HeldSince = Map<Moment, MonotonicTime>
 
-type Verdict = accepted(Observation) | ahead(Observation) | rejected(LogLine) | unfinished | gone
+type Verdict =
+  | accepted(Observation)
+  | ahead(Observation)
+  | rejected(LogLine)
+  | unfinished(Observation)
+  | gone
+
+// An unfinished file that can't be made out yet may be from any time, and may lack any key.
+const nothing_known = Observation { seen: Moment.epoch(), keys: [] }
 
 pub fn is_observation(name: Str) -> Bool { name.ends_with(".keys") and not name.starts_with(".") }
 
@@ -66,29 +73,37 @@ pub fn read_batch(folder: io.Folder, edit held: HeldSince, now: MonotonicTime) -
   }
 
   // Each observation is what `examine` made of its file. One is left out only if some file is
-  // unfinished, it hasn't waited a minute, and it's newer than the rest. A rejection never is.
+  // unfinished, it hasn't waited a minute, and it's newer than the rest.
   claim if succeeds {
     every each in result.accepted { examine(_, each.file) returned :accepted(each.observation) }
   }
 
   claim if succeeds {
     every examine(_, file) returned verdict {
+      if verdict is :accepted(observation)
+          and not result.accepted.has(Accepted { file, observation }) {
+        result.unfinished.size > 0
+          and not has_waited(old held, observation.seen, now)
+          and every each in result.accepted { each.observation.seen < observation.seen }
+      }
+    }
+  }
+
+  // Every other file that's still there is reported.
+  claim if succeeds {
+    every examine(_, _) returned verdict {
       match verdict {
-        :accepted(observation) => result.accepted.has(Accepted { file, observation })
-          or (result.has_unfinished
-            and not has_waited(old held, observation.seen, now)
-            and every each in result.accepted { each.observation.seen < observation.seen })
         :ahead(observation) => any each in result.rejected { each.keys == observation.keys }
         :rejected(_) => result.rejected.size > 0
-        :unfinished => result.has_unfinished
-        :gone => true
+        :unfinished(so_far) => result.unfinished.has(so_far)
+        :accepted(_) | :gone => true
       }
     }
   }
 
   // Whatever its modified time, a file gets past an unfinished one only once it or a newer one has
   // waited, or beside a rejected file.
-  claim if succeeds and result.has_unfinished and result.rejected.is_empty() {
+  claim if succeeds and result.unfinished.size > 0 and result.rejected.is_empty() {
     if result.accepted.last() is some(newest) { has_waited(old held, newest.observation.seen, now) }
   }
 
@@ -102,10 +117,21 @@ pub fn read_batch(folder: io.Folder, edit held: HeldSince, now: MonotonicTime) -
     }
   }
 
-  claim if succeeds and result.has_unfinished { examine returned :unfinished }
+  claim if succeeds {
+    every so_far in result.unfinished { examine returned :unfinished(so_far) }
+  }
 
   var batch = Batch {}
-  for entry in folder.list() {
+  entries = folder.list()
+  for at, entry in entries {
+    invariant after io.Folder.list returned _ {
+      every listed in entries[..at] {
+        if is_observation(listed.name) and listed.stat.kind != :folder {
+          examine(_, File { name: listed.name, stat: listed.stat }) returned _
+        }
+      }
+    }
+
     // The prover finds this by itself, but only after a long search.
     invariant every examine(_, file) returned verdict {
       if verdict is :accepted(observation) { batch.accepted.has(Accepted { file, observation }) }
@@ -118,7 +144,7 @@ pub fn read_batch(folder: io.Folder, edit held: HeldSince, now: MonotonicTime) -
       :ahead(Observation { seen, keys }) =>
         batch.rejected.push(Rejected { file, reason: "{seen} is in the future", keys })
       :rejected(reason) => batch.rejected.push(Rejected { file, reason })
-      :unfinished => batch.has_unfinished = true
+      :unfinished(so_far) => batch.unfinished.push(so_far)
       :gone => {}
     }
   }
@@ -129,9 +155,9 @@ pub fn read_batch(folder: io.Folder, edit held: HeldSince, now: MonotonicTime) -
   // This step shortens the search too.
   prove every each in unsorted { batch.accepted.has(each) }
 
-  // An unfinished file may lack a key whose hold-down a newer one would end, so the newer ones wait
+  // An unfinished file may lack a key whose hold-down a newer one would end, so the whole ones wait
   // for as long as it has to finish. Beside a rejected file they needn't, since they can't end one.
-  if batch.has_unfinished and batch.rejected.is_empty() {
+  if not batch.unfinished.is_empty() and batch.rejected.is_empty() {
     hold_back(edit batch.accepted, edit held, now)
   } else {
     held.clear()
@@ -140,9 +166,21 @@ pub fn read_batch(folder: io.Folder, edit held: HeldSince, now: MonotonicTime) -
   batch
 }
 
-// Leaves just the files that have waited long enough, and the older ones that have to go before
-// them.
+// Leaves just the files that have waited long enough, and any older ones.
 fn hold_back(edit files: List<Accepted>, edit held: HeldSince, now: MonotonicTime) {
+  proved require is_in_order(files)
+  claim is_in_order(files) and every each in files { (old files).has(each) }
+  claim if files.last() is some(newest) { has_waited(old held, newest.observation.seen, now) }
+
+  // A file that's held back is newer than the rest, and its wait never starts over.
+  claim every file in old files {
+    spec seen = file.observation.seen
+    files.has(file)
+      or (not has_waited(old held, seen, now)
+        and held.get(seen) == ((old held).get(seen) else now)
+        and every each in files { each.observation.seen < seen })
+  }
+
   last_due = files.find_last_where(each => has_waited(held, each.observation.seen, now))
   waiting = files.split_off(if last_due is some(at) { at + 1 } else { 0 })
   held = Map.of(waiting, each => (each.observation.seen, held.get(each.observation.seen) else now))
@@ -155,7 +193,11 @@ fn has_waited(held: HeldSince, seen: Moment, now: MonotonicTime) -> Bool {
 }
 
 pub spec fn is_in_order(files: [Accepted]) -> Bool {
-  every at in 1..files.size { files[at - 1].observation.seen <= files[at].observation.seen }
+  every later in 0..files.size {
+    every earlier in 0..later {
+      files[earlier].observation.seen <= files[later].observation.seen
+    }
+  }
 }
 
 fn File.is_recent(self, now: Moment) -> Bool {
@@ -184,7 +226,7 @@ fn examine(folder: io.Folder, file: File) -> Verdict {
   contents = folder.read(file.name, max_file_bytes) catch e {
     return match e.reason {
       :missing => :gone
-      :changed => :unfinished
+      :changed => :unfinished(nothing_known)
       :denied => :rejected("permission to read it was denied")
       :too_large => :rejected("it's larger than 1 MiB")
       // Anything else is no fault of the file's.
@@ -194,7 +236,8 @@ fn examine(folder: io.Folder, file: File) -> Verdict {
 
   now = Clock.now()
   parsed = observation.parse(contents) catch e {
-    return if e is :unfinished and file.is_recent(now) { :unfinished } else { :rejected("{e}") }
+    if e is not :unfinished or not file.is_recent(now) { return :rejected("{e}") }
+    return :unfinished(observation.parse_unfinished(contents) else nothing_known)
   }
 
   // Otherwise a hold-down could end before its time had passed.

@@ -44,7 +44,7 @@ test "other names and folders are left alone" {
   }
 
   batch = first_batch(folder)
-  expect batch.is_empty() and not batch.has_unfinished
+  expect batch.is_empty() and batch.unfinished.is_empty()
 }
 
 test "a file that can't be used is set aside" {
@@ -123,7 +123,7 @@ test "an unfinished file gets a minute" {
   folder = open_inbox()
   folder.save("a.keys", "seen {Clock.now()}\n")
   _ = tasks.sleep(59s)
-  expect first_batch(folder).is_empty() and first_batch(folder).has_unfinished
+  expect first_batch(folder).is_empty() and first_batch(folder).unfinished.size == 1
   _ = tasks.sleep(2s)
   expect reasons(first_batch(folder)) == ["its last line isn't `end`"]
 }

@@ -38,9 +38,19 @@ pub fn parse(contents: [u8]) -> Observation {
   if last.words.size != 1 or last.words[0] != "end" { fail ParseError.unfinished }
 
   first = lines.first() else fail ParseError.invalid(last.number, :bad_time)
+  parse_lines(first, lines[1..])
+}
+
+// What a file with no `end` says so far, in the lines that are complete.
+pub fn parse_unfinished(contents: [u8]) -> Observation? {
+  lines = split_lines(contents[..try contents.find_last('\n')])
+  parse_lines(try lines.first(), lines[1..]) catch _ { return none }
+}
+
+fn parse_lines(first: Line, rest: [Line]) -> Observation {
   seen = parse_seen(first.words) else fail ParseError.invalid(first.number, :bad_time)
   var keys = List<Dnskey>()
-  for line in lines[1..] {
+  for line in rest {
     keys.push(parse_key(line.words) catch problem { fail ParseError.invalid(line.number, problem) })
   }
 

@@ -27,6 +27,16 @@ test "a file that's cut short anywhere is unfinished" {
   expect parse(whole.bytes[..each(0..whole.size)]) fails :unfinished
 }
 
+test "an unfinished file has the keys of its complete lines" {
+  whole = "{seen_line}\n257 8 AQIDBAUG\n257 8 BAUG\nend"
+  part = whole[..each(0..whole.size)]
+  match part.count("\n") {
+    0 => expect parse_unfinished(part) is none
+    else => expect parse_unfinished(part)
+      == Observation { ..parse(whole), keys: parse(whole).keys[..part.count("\n") - 1] }
+  }
+}
+
 test "a file begins with its time" {
   first_line = each("seen", "seen yesterday", "seen 2027-02-30T00:00:00Z", "257 8 AQID")
   expect parse("{first_line}\nend") fails :invalid(1, :bad_time)

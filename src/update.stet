@@ -140,7 +140,7 @@ pub fn apply(edit tracker: Tracker, batch: Batch, now: Moment, policy: Policy) {
   }
 }
 
-// The observations that are no newer than the one at `at`, but will be applied after it.
+// The observations that are no newer than the one at `at`, but come after it or are unfinished.
 fn still_waiting(batch: Batch, at: Int) -> List<Observation> {
   proved require 0 <= at < batch.accepted.size and inbox.is_in_order(batch.accepted)
   proved require every file in batch.accepted[..at] {
@@ -154,7 +154,7 @@ fn still_waiting(batch: Batch, at: Int) -> List<Observation> {
   }
 
   seen = batch.accepted[at].observation.seen
-  var waiting = List<Observation>()
+  var waiting = batch.unfinished.filter(so_far => so_far.seen <= seen)
   for file in batch.accepted[at + 1..] {
     if file.observation.seen > seen { break }
     waiting.push(file.observation)
@@ -184,9 +184,9 @@ spec fn file_events(files: [Accepted], batch: Batch, id: KeyId, policy: Policy) 
 }
 
 spec fn is_contested(batch: Batch, id: KeyId, seen: Moment) -> Bool {
-  any file in batch.accepted {
+  (any file in batch.accepted {
     file.observation.seen == seen and lacks(file.observation, id)
-  }
+  }) or any so_far in batch.unfinished { so_far.seen <= seen and lacks(so_far, id) }
 }
 
 spec fn closing_events(files: [Rejected], id: KeyId) -> [Event] {
@@ -206,9 +206,10 @@ pub spec fn revokes(batch: Batch, id: KeyId) -> Bool {
 spec fn ends_hold_down(end: Moment, batch: Batch, id: KeyId, was: State, policy: Policy) -> Bool {
   ((was is :add_pending(since) and end - since >= policy.hold_down)
       or any first in batch.accepted { end - first.observation.seen >= policy.hold_down })
-    and every file in batch.accepted {
+    and (every file in batch.accepted {
       if 0s <= end - file.observation.seen <= policy.hold_down { not lacks(file.observation, id) }
-    }
+    })
+    and every so_far in batch.unfinished { so_far.seen > end or not lacks(so_far, id) }
 }
 
 spec fn is_listed_since(files: [Accepted], id: KeyId, since: Moment) -> Bool {
