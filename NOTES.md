@@ -4,8 +4,6 @@
 - **What if the state is lost and no anchor file of the program's shows it?** That's so if both are
   lost, or if no key had been trusted yet. It looks like a first start, so revocations are forgotten
   with only a warning. The other choice is to make the operator ask for every first start.
-- **Should there be an alarm when observations stop coming?** There's none, so a resolver that has
-  stopped dropping files looks like a quiet zone, and a revocation would go unseen.
 - **Is a file that takes over a minute to write still a waiting observation?** It's taken to be. The
   others are applied after their minute, but a key that it doesn't list yet gains no trust from them.
   So a file that's forever being rewritten could keep a new key waiting. The other choice is to trust it.
@@ -21,6 +19,7 @@
 6. A restart or a crash loses no observation, and every hold-down resumes where it left off.
 7. A key's tag is the standard checksum, and its revoke bit is read apart from its other flags.
 8. No key is trusted ahead of a waiting observation that's dated within its hold-down and lacks it.
+9. A silence longer than the query interval always raises an alarm.
 
 ## Other rules
 - The resolver checks the signatures. It drops only key sets that it validated, with a revoke bit only
@@ -64,7 +63,15 @@
 - If `--observations` no longer leads to the folder that's being watched, the program exits with 1
   within about ten seconds. A restart takes up the folder that's there now.
 - If the clock is behind the newest observation by more than the query interval plus five minutes
-  when another arrives, every wait restarts, and new observations aren't taken to be late.
+  when another arrives, every wait restarts, and new observations aren't taken to be late. The
+  newest observation then counts as a query interval old.
+- Silence is counted from the newest observation's own time, or from the start if there's none. Late
+  and rejected files don't end it, and nor does a newer observation that's itself too old.
+- Its alarm changes no key and no file. It comes once the waiting files are dealt with, so there's
+  none for a silence that ended while the program was stopped. An unfinished file puts it off by
+  little over a minute at most. It repeats once each query interval, and after a restart.
+- A clock that's set back doesn't hide a silence: the alarm also comes once this run has gone a query
+  interval without a new observation, plus up to five minutes if the newest was dated ahead.
 - The program won't start on a damaged state, another zone's state, a state folder that's in use, or
   an anchor file that it couldn't write.
 - With no state file, it won't start if the anchor file begins with `; Written by holddown`, or can't
