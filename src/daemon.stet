@@ -7,6 +7,7 @@ import tasks
 import ./dnskey { KeyId }
 import ./inbox
 import ./rollover { Policy }
+import ./silence { Silence, Time }
 import ./store { Store }
 import ./tracker { Tracker }
 import ./update
@@ -68,17 +69,40 @@ pub fn run(inbox_path: Path, store: Store, policy: Policy) {
         or (last inbox.clear(_, cleared) returned _ and identical(cleared, batch)))
   }
 
+  // Nor does it sit idle without having checked for silence, once the batch was dealt with.
+  claim Silence.new.calls.size <= 1
+  claim before Silence.new(query_interval) { query_interval == policy.query_interval }
+  claim before wait_for_change(_, limit) {
+    limit <= 10s and after inbox.read_batch returned _ { Silence.check returned _ }
+  }
+
+  claim before Silence.check(_, latest, has_unfinished, now) {
+    last Store.commit(_, saved) returned _
+      and latest == saved.latest
+      and last inbox.read_batch returned batch
+      and has_unfinished == (batch.unfinished.size > 0)
+      and last read_clocks returned time
+      and time == now
+  }
+
   // The watch begins before the first listing, so that no file can arrive unseen between the two.
   var watch = file_watch.watch_tree(inbox_path, ["/{inbox.rejected_folder}"])
   folder = io.Folder.open_to_edit(inbox_path)
   var tracker = load(store)
   var held = inbox.HeldSince()
+  var silence = Silence.new(policy.query_interval, read_clocks())
 
   // The last run may have stopped between saving the state and replacing the anchor file.
   var is_first_round = true
   loop {
+    invariant is_first_round
+      or (last Store.commit(_, saved) returned _ and saved.latest == tracker.latest)
+
     check_in_place(folder, inbox_path)
-    batch = inbox.read_batch(folder, edit held, Clock.monotonic())
+
+    // A silence is only known up to the listing, however long the rest of the round takes.
+    listed_at = read_clocks()
+    batch = inbox.read_batch(folder, edit held, listed_at.steady)
     if is_first_round or not batch.is_empty() {
       update.apply(edit tracker, batch, Clock.now(), policy)
       store.commit(tracker)
@@ -86,10 +110,13 @@ pub fn run(inbox_path: Path, store: Store, policy: Policy) {
     }
 
     is_first_round = false
-    wait_for_change(edit watch)
+    silence.check(tracker.latest, not batch.unfinished.is_empty(), listed_at)
+    wait_for_change(edit watch, min(recheck_interval, silence.time_to_alarm(listed_at)))
     if tasks.is_canceled() { return }
   }
 }
+
+fn read_clocks() -> Time { Time { wall: Clock.now(), steady: Clock.monotonic() } }
 
 spec fn was_revoked(id: KeyId) -> Bool {
   (any Store.load returned some(saved) { saved.state_of(id).is_retired() })
@@ -125,7 +152,7 @@ fn check_in_place(folder: io.Folder, path: Path) {
 }
 
 // It doesn't matter what changed, or whether events were lost, since each round lists the folder.
-fn wait_for_change(edit watch: file_watch.TreeWatch) {
-  changes = tasks.limit_waits(recheck_interval, () => watch.next()) else return
+fn wait_for_change(edit watch: file_watch.TreeWatch, limit: Duration) {
+  changes = tasks.limit_waits(limit, () => watch.next()) else return
   if changes.any(change => change.kind is :watch_ended) { fail error.other(folder_is_gone) }
 }

@@ -47,9 +47,12 @@ trap 'kill $pid 2> /dev/null || true' EXIT
 
 observe 0 29 "257 $old"
 test ! -e anchors
-grep -q ALARM log
+grep -q 'ALARM: no key is trusted' log
 observe 30 30 "257 $old"
 test "$(trusted)" = 3613
+
+# These dates are old, so they count as a silence too.
+wait_for grep -q 'ALARM: observations have stopped' log
 
 # The hold-down survives a kill.
 observe 31 45 "257 $old" "257 $new"
@@ -79,7 +82,7 @@ wait_for test -p in/rejected/pipe.keys
 cp anchors before
 : > log
 observe 63 63 "257 $old" "385 $new"
-grep -q ALARM log
+grep -q 'ALARM: no key is trusted' log
 cmp anchors before
 
 # It stops when there's nothing left to watch.
@@ -93,7 +96,7 @@ grep -q 'moved or removed' log
 mkdir in
 : > log
 start
-wait_for grep -q ALARM log
+wait_for grep -q 'ALARM: no key is trusted' log
 sleep 0.5
 rmdir in
 mkdir in
