@@ -35,6 +35,7 @@ pub fn run(inbox_path: Path, store: Store, policy: Policy) {
     last update.apply(updated) returned _ and identical(updated, tracker)
   }
 
+  claim never uses Store.load except [load]
   claim before Store.load(source) { identical(source, store) }
   claim before Store.commit(target) { identical(target, store) }
 
@@ -71,7 +72,10 @@ pub fn run(inbox_path: Path, store: Store, policy: Policy) {
 
   // Nor does it sit idle without having checked for silence, once the batch was dealt with.
   claim Silence.new.calls.size <= 1
-  claim before Silence.new(query_interval) { query_interval == policy.query_interval }
+  claim before Silence.new(query_interval, started) {
+    query_interval == policy.query_interval and last read_clocks returned time and time == started
+  }
+
   claim before wait_for_change(_, limit) {
     limit <= 10s and after inbox.read_batch returned _ { Silence.check returned _ }
   }
@@ -116,7 +120,11 @@ pub fn run(inbox_path: Path, store: Store, policy: Policy) {
   }
 }
 
-fn read_clocks() -> Time { Time { wall: Clock.now(), steady: Clock.monotonic() } }
+fn read_clocks() -> Time {
+  claim Clock.now returned result.wall and Clock.monotonic returned result.steady
+
+  Time { wall: Clock.now(), steady: Clock.monotonic() }
+}
 
 spec fn was_revoked(id: KeyId) -> Bool {
   (any Store.load returned some(saved) { saved.state_of(id).is_retired() })

@@ -17,6 +17,7 @@ pub type Silence {
   claim @latest == Moment.epoch() or @since.wall == @latest
 
 pub fn Silence.new(query_interval: Period, started: Time) -> Silence {
+  claim result.query_interval == query_interval and result.latest == Moment.epoch()
   claim result.since == started and result.alarm == :off
 
   Silence { query_interval, latest: Moment.epoch(), since: started, alarm: :off }
