@@ -24,9 +24,9 @@
 ## Other rules
 - The resolver checks the signatures. It drops only key sets that it validated, with a revoke bit only
   on a key that signed the set. So a wait isn't restarted when the key that vouched for it is revoked.
-- The first keys wait out a hold-down like any others. Until one is trusted, the program raises its
-  alarm and leaves the operator's own anchor file alone.
-- When the last trusted key is revoked, the old anchor file stays, and still lists it. The alarm
+- The first keys wait out a hold-down like any others. Until one is trusted, the program raises the
+  alarm that none is, and leaves the operator's own anchor file alone.
+- When the last trusted key is revoked, the old anchor file stays, and still lists it. That alarm
   repeats until a new key is trusted.
 - A key is its algorithm and its public key, so the same public key under another algorithm number is
   another key. The anchor file gives a key the flags it was last seen with.
@@ -49,8 +49,9 @@
   It replaces any file of the same name in `rejected/`.
 - While a file is unfinished, the whole ones wait for it, whatever their modified times. So even a
   revocation can be held up, for little over a minute from when this run of the program first finds
-  it whole. When one file's wait is up, those that are no newer go with it.
-- If a file is still unfinished then, an observation can't end a key's hold-down unless that file
+  it whole. When one file's wait is up, those that are no newer go with it. None waits beside a
+  rejected file.
+- While a file is still unfinished, an observation can't end a key's hold-down unless that file
   already lists the key, or has a later date. The key goes on waiting until the next observation.
 - A rejected file restarts every wait, since it may have lacked the key, and the files that were
   waiting with it count toward none.
