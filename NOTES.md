@@ -1,16 +1,13 @@
 # Notes
 
 ## Open questions about the spec
-- **What if the state is lost and no anchor file of the program's shows it?** That's so if both are
-  lost, or if no key had been trusted yet. It looks like a first start, so revocations are forgotten
-  with only a warning. The other choice is to make the operator ask for every first start.
-- **Is a file that takes over a minute to write still a waiting observation?** It's taken to be. The
-  others are applied after their minute, but a key that it doesn't list yet gains no trust from them.
-  So a file that's forever being rewritten could keep a new key waiting. The other choice is to trust it.
+- **Should adopting act on a waiting revocation of a trusted key that isn't in the anchor file?** It
+  doesn't, since such keys keep their state. So the key is written to the anchor file, and stays until
+  the next start applies the revocation. The other choice is to revoke it at once.
 
 ## Rules that must always hold
 1. A key is trusted only after it was in every observation for a full hold-down, with no gap longer
-   than the query interval. A gap restarts its wait.
+   than the query interval. A gap restarts its wait. The one exception is a key that's adopted.
 2. A revoked key is never trusted again, even if it comes back without the bit, unless the operator
    chooses to start afresh.
 3. A trusted key stays trusted until it's revoked, even while it's missing.
@@ -19,13 +16,18 @@
 6. A restart or a crash loses no observation, and every hold-down resumes where it left off.
 7. A key's tag is the standard checksum, and its revoke bit is read apart from its other flags.
 8. No key is trusted ahead of a waiting observation that's dated within its hold-down and lacks it.
+   An adopted key has no hold-down.
 9. A silence longer than the query interval always raises an alarm.
+10. Only `--adopt` adopts a key. It gives trust only to keys that the anchor file already lists, and
+    never to one that's revoked, or that a waiting observation would revoke.
+11. Adopting is all or nothing, even if it's killed. It isn't an observation: it restarts no wait,
+    makes no file late, doesn't end a silence, and leaves the waiting files where they are.
 
 ## Other rules
 - The resolver checks the signatures. It drops only key sets that it validated, with a revoke bit only
   on a key that signed the set. So a wait isn't restarted when the key that vouched for it is revoked.
-- The first keys wait out a hold-down like any others. Until one is trusted, the program raises the
-  alarm that none is, and leaves the operator's own anchor file alone.
+- Unless they're adopted, the first keys wait out a hold-down like any others. Until one is trusted,
+  the program raises the alarm that none is, and leaves the operator's own anchor file alone.
 - When the last trusted key is revoked, the old anchor file stays, and still lists it. That alarm
   repeats until a new key is trusted.
 - A key is its algorithm and its public key, so the same public key under another algorithm number is
@@ -53,6 +55,7 @@
   rejected file.
 - While a file is still unfinished, an observation can't end a key's hold-down unless that file
   already lists the key, or has a later date. The key goes on waiting until the next observation.
+  So a file that's forever being rewritten may keep a new key waiting.
 - A rejected file restarts every wait, since it may have lacked the key, and the files that were
   waiting with it count toward none.
 - If a rejected file's only fault is its date, its revocations count, and are saved before it's moved.
@@ -77,8 +80,16 @@
   an anchor file that it couldn't write.
 - With no state file, it won't start if the anchor file begins with `; Written by holddown`, or can't
   be read. It saves nothing and leaves the observations alone. Otherwise it starts afresh, with a
-  warning, and knows of no revocations.
+  warning that mentions `--adopt`, and knows of no revocations. That's so even if a state was lost.
 - The anchor file can't be the state file or be in the folder of observations, even through a link.
 - The lock is on the state's folder, so a second copy can start if that folder is replaced.
 - The log names a key by its tag without the revoke bit. A revocation also gives its record's tag.
 - A change is logged before it's saved, so after a crash it may be logged twice.
+- Adopting counts the revocations in each waiting file that's well formed, even if it's dated ahead or
+  would be held up by an unfinished one. A file that's unfinished or has any other fault revokes nothing.
+- A key that adopting revokes is taken to have been last listed at the newest observation.
+- Adopting prints the tag of a key's first record, and an adopted key has that record's flags until
+  it's next seen. `ADDPEND` counts only in capitals, and only on the record's own line.
+- The anchor file that's adopted may have CR LF line ends, indented records, and any bytes in a comment.
+- An adoption takes effect when the state is saved. If it's stopped or fails after that, adopting again
+  or a normal start writes the anchor file.
