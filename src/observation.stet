@@ -74,7 +74,8 @@ fn parse_seen(words: [[u8]]) -> Moment? {
   if keyword == "seen" { time.parse(timestamp) } else { none }
 }
 
-fn parse_key(words: [[u8]]) -> Dnskey {
+// The words are the flags, the algorithm and the public key.
+pub fn parse_key(words: [[u8]]) -> Dnskey {
   bits = u16.of(number_at(words, 0) else fail Problem.bad_flags) else fail Problem.bad_flags
   number = number_at(words, 1) else fail Problem.bad_algorithm
   algorithm = u8.of(number) else fail Problem.bad_algorithm
