@@ -67,6 +67,7 @@ fn states(tracker: Tracker) -> Text {
   for id, entry in tracker.keys {
     comments.add("; key {entry.key(id).tag()}: {entry.state.label()}")
     if entry.state is :add_pending(since) { comments.add(" since {since}") }
+    if entry.is_adopted and entry.state.is_trusted() { comments.add(" (adopted)") }
     comments.add("\n")
   }
 

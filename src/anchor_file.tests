@@ -23,6 +23,20 @@ test "valid and missing keys get records, and the others only get comments" {
     """
 }
 
+test "an adopted key's comment says so for as long as it's trusted" {
+  var tracker = Tracker.new()
+  for day in 0..=3 { _ = tracker.observe(on_day(day, [key(1)]), policy) }
+  for number in 1..=4 { _ = tracker.adopt(key(u8(number))) }
+  _ = tracker.observe(on_day(4, [key(1), key(2), revoked(4)]), policy)
+  expect states(tracker) == """
+    ; key 1034: valid
+    ; key 1035: valid (adopted)
+    ; key 1036: missing (adopted)
+    ; key 1037: revoked
+
+    """
+}
+
 test "there's no file without a trusted key" {
   var tracker = Tracker.new()
   expect render(".", tracker) is none

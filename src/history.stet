@@ -9,8 +9,9 @@ pub data Report { seen: Moment, sighting: Sighting, policy: Policy }
 pub type Event =
   | observed(Report)
   | rejected_file
-  | revoked_in_rejected_file
+  | revoked_without_date  // by a rejected file, or by an adoption
   | clock_set_back(to: Moment)
+  | adopted
 
 // All that a tracker remembers that bears on one key.
 pub data Standing { state: State, latest: Moment }
@@ -28,11 +29,15 @@ pub spec fn Standing.after_one(self, event: Event) -> Standing {
       latest: max(@latest, report.seen),
     }
     :rejected_file => Standing { state: without_wait, latest: @latest }
-    :revoked_in_rejected_file => Standing {
+    :revoked_without_date => Standing {
       state: if @state.is_retired() { @state } else { :revoked(@latest) },
       latest: @latest,
     }
     :clock_set_back(to) => Standing { state: without_wait, latest: to }
+    :adopted => Standing {
+      state: if @state.is_retired() or @state.is_trusted() { @state } else { :valid },
+      latest: @latest,
+    }
   }
 }
 
@@ -42,7 +47,7 @@ pub spec fn outcome(history: [Event]) -> Standing {
 }
 
 pub proof fn trust_takes_a_full_hold_down(history: [Event]) {
-  claim if outcome(history).state.is_trusted() {
+  claim if outcome(history).state.is_trusted() and not history.has(:adopted) {
     any count in 0..=history.size { ends_with_hold_down(history[..count]) }
   }
 
@@ -98,8 +103,7 @@ pub proof fn histories_join(before: Standing, first: [Event], second: [Event]) {
 
 spec fn has_revocation(history: [Event]) -> Bool {
   any event in history {
-    event is :revoked_in_rejected_file
-      or (event is :observed(report) and report.sighting == :revoked)
+    event is :revoked_without_date or (event is :observed(report) and report.sighting == :revoked)
   }
 }
 

@@ -34,6 +34,7 @@ pub type Reason =
   | absent_from_late_observation
   | rejected_file
   | clock_set_back
+  | adopted
 
 pub Reason is Shown {
   fn text(self) -> LogLine {
@@ -48,6 +49,7 @@ pub Reason is Shown {
       :absent_from_late_observation => "it was absent from an observation that came late"
       :rejected_file => "it may have been absent from an observation that was rejected"
       :clock_set_back => "the clock was set back"
+      :adopted => "it was adopted from the anchor file"
     }
   }
 }

@@ -24,6 +24,14 @@ test "the state reads back as it was saved" (tracker: Tracker) {
   expect root_store().load() == tracker
 }
 
+test "a state from before keys could be adopted still loads" {
+  io.save("state.json", concat([
+    `{"zone":".","tracker":{"latest":"2026-01-04T00:00:00.000Z","keys":[`,
+    `[{"algorithm":8,"public_key":"AAE="},{"flags":257,"state":"valid"}]]}}`,
+  ]))
+  expect root_store().load() == trusting([1])
+}
+
 test "the state is on the disk before the anchor file is touched" {
   root_store().commit(trusting([1]))
   expect Disk.draft.calls.map(call => call.args.name) == ["state.json", "anchors"]

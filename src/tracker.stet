@@ -5,7 +5,11 @@ import ./history { Event, Report, Standing }
 import ./observation { Observation }
 import ./rollover { Policy, Reason, Sighting, State }
 
-pub data Entry { flags: OtherBits, state: State }
+pub data Entry {
+  flags: OtherBits,
+  state: State,
+  is_adopted: Bool = false,  // It got its trust without a hold-down.
+}
 
 pub type Tracker {
   // The time of the newest observation.
@@ -100,24 +104,21 @@ pub fn Tracker.end_waits(edit self, reason: Reason) -> List<Change> {
   changes
 }
 
-// Retires those of a rejected file's keys that have the revoke bit. The file's date can't be used,
-// so they count as last seen at the newest observation.
+// Retires the keys that have the revoke bit, for a rejected file or an adoption. Neither has a date
+// that can be used, so they count as last seen at the newest observation.
 pub fn Tracker.revoke(edit self, keys: [Dnskey]) -> List<Change> {
   claim every id: KeyId {
     spec was = (old self).standing(id)
     @standing(id)
-      == if is_revoked_in(keys, id) { was.after_one(:revoked_in_rejected_file) } else { was }
+      == if is_revoked_in(keys, id) { was.after_one(:revoked_without_date) } else { was }
   }
 
   var changes = List<Change>()
   for record in keys {
     from = @state_of(record.id)
     if not record.flags.is_revoked or from.is_retired() { continue }
-    entry = Entry {
-      flags: @keys.get(record.id)?.flags else record.flags.other_bits,
-      state: :revoked(@latest),
-    }
-
+    known = @keys.get(record.id) else Entry { flags: record.flags.other_bits, state: :start }
+    entry = Entry { ..known, state: :revoked(@latest) }
     changes.push(Change {
       key: entry.key(record.id),
       from,
@@ -130,6 +131,20 @@ pub fn Tracker.revoke(edit self, keys: [Dnskey]) -> List<Change> {
   }
 
   changes
+}
+
+// Trusts a key at once, unless it's revoked. One that's trusted already stays as it is.
+pub fn Tracker.adopt(edit self, key: Dnskey) -> Change? {
+  claim every id: KeyId {
+    spec was = (old self).standing(id)
+    @standing(id) == if id == key.id { was.after_one(:adopted) } else { was }
+  }
+
+  from = @state_of(key.id)
+  if from.is_retired() or from.is_trusted() { return none }
+  entry = Entry { flags: key.flags.other_bits, state: :valid, is_adopted: true }
+  @keys[key.id] = entry
+  Change { key: entry.key(key.id), from, to: entry.state, reason: :adopted }
 }
 
 // Accepts observations from after `time` again. No wait survives it, since a wait's times would be

@@ -69,6 +69,33 @@ test "a key has the flags that it was last seen with" {
   expect tracker.keys[key(1).id] == Entry { flags: 0x8101, state: :valid }
 }
 
+test "an adopted key goes missing, comes back and is revoked like any other" {
+  var tracker = Tracker.new()
+  expect tracker.adopt(key(1)) == Change { key: key(1), from: :start, to: :valid, reason: :adopted }
+  tracker.see(0, 9, [])
+  expect tracker.state(1) == :missing
+  tracker.see(10, 10, [key(1)])
+  expect tracker.keys[key(1).id] == Entry { flags: 257, state: :valid, is_adopted: true }
+  tracker.see(11, 11, [revoked(1)])
+  expect tracker.state(1) == :revoked(day(11))
+}
+
+test "adopting a key ends its own wait and no other, and isn't an observation" {
+  var tracker = Tracker.new()
+  tracker.see(0, 1, [key(1), key(2)])
+  expect tracker.adopt(key(1))?.from == :add_pending(day(0))
+  expect tracker.state(1) == :valid and tracker.state(2) == :add_pending(day(0))
+  expect tracker.latest == day(1)
+}
+
+test "adopting doesn't change a key that's valid, missing, revoked or removed" {
+  var tracker = Tracker.new()
+  tracker.see(0, 3, [key(1), key(2), revoked(4)])
+  tracker.see(4, 6, [key(1), revoked(3)])
+  before = tracker
+  expect tracker.adopt(key(u8(each(1..=4)), 0x8101)) is none and tracker == before
+}
+
 // The generated histories have two keys, which are mostly present and mostly seen on time.
 type Roll = Int where 0 <= it < 20
 data Query { delay: Roll, first: Roll, second: Roll }

@@ -190,7 +190,7 @@ spec fn is_contested(batch: Batch, id: KeyId, seen: Moment) -> Bool {
 }
 
 spec fn closing_events(files: [Rejected], id: KeyId) -> [Event] {
-  event_if(any file in files { is_revoked_in(file.keys, id) }, :revoked_in_rejected_file)
+  event_if(any file in files { is_revoked_in(file.keys, id) }, :revoked_without_date)
 }
 
 spec fn event_if(has_happened: Bool, event: Event) -> [Event] {
