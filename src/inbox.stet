@@ -1,6 +1,6 @@
 // The folder that the resolver drops observations into.
 import io
-import ./dnskey { Dnskey }
+import ./dnskey { Dnskey, KeyId }
 import ./observation { Observation }
 
 pub const rejected_folder = "rejected"
@@ -164,6 +164,56 @@ pub fn read_batch(folder: io.Folder, edit held: HeldSince, now: MonotonicTime) -
   }
 
   batch
+}
+
+// A record with the revoke bit for each key that the waiting files would revoke. Unlike a batch, it
+// counts the files that an unfinished one is holding up.
+pub fn waiting_revocations(folder: io.Folder) -> Map<KeyId, Dnskey> {
+  claim never uses files except [files.read]
+
+  // It examines every *.keys file, and nothing else.
+  claim before examine(_, file) { is_observation(file.name) }
+  claim if succeeds { io.Folder.list(_, "") returned _ }
+  claim if succeeds {
+    after io.Folder.list returned entries {
+      every entry in entries {
+        if is_observation(entry.name) and entry.stat.kind != :folder {
+          examine(_, File { name: entry.name, stat: entry.stat }) returned _
+        }
+      }
+    }
+  }
+
+  // It has the revocations of the files that are well formed, whatever their dates, and no others.
+  claim if succeeds {
+    every examine(_, _) returned verdict {
+      every key in verdict.keys() { not key.flags.is_revoked or result.has(key.id) }
+    }
+  }
+
+  claim if succeeds {
+    every id, key in result {
+      key.id == id
+        and key.flags.is_revoked
+        and any examine(_, _) returned verdict { verdict.keys().has(key) }
+    }
+  }
+
+  var revocations = Map<KeyId, Dnskey>()
+  for entry in folder.list() {
+    if not is_observation(entry.name) or entry.stat.kind == :folder { continue }
+    verdict = examine(folder, File { name: entry.name, stat: entry.stat })
+    if verdict is not :accepted(observation) | :ahead(observation) { continue }
+    for key in observation.keys {
+      if key.flags.is_revoked { revocations[key.id] = key }
+    }
+  }
+
+  revocations
+}
+
+spec fn Verdict.keys(self) -> [Dnskey] {
+  if self is :accepted(observation) | :ahead(observation) { observation.keys } else { [] }
 }
 
 // Leaves just the files that have waited long enough, and any older ones.

@@ -3,6 +3,7 @@ import file_details
 import io
 import system { FakeDisk }
 import tasks
+import ./samples { revoked }
 
 with Fs, Disk, FileInfo, FileControl = FakeDisk.new(), Clock = FakeClock.new()
 
@@ -172,4 +173,23 @@ test "a file that was replaced after it was read isn't deleted or set aside" {
   folder.save("a.keys", newer)
   clear(folder, batch)
   expect folder.read_text("a.keys") == newer
+}
+
+fn revoking(offset: Duration) -> Text { seen_in(offset).replace("end", "385 8 AAI=\nend") }
+
+test "a well-formed file's revocation is waiting, whatever its date and whatever is beside it" {
+  folder = open_inbox()
+  folder.save("a.keys", revoking(each(-1h, 1h)))
+  folder.save("b.keys", each(seen_in(0s), "", "nonsense\nend"))
+  expect waiting_revocations(folder).values() == [revoked(2)]
+  expect folder.list_names() == ["a.keys", "b.keys"]
+}
+
+test "no revocation is waiting in a file that's unfinished, malformed, misnamed or set aside" {
+  folder = open_inbox()
+  folder.make_folders("rejected")
+  folder.save("half.keys", revoking(0s).trim_suffix("end\n"))
+  folder.save("bad.keys", revoking(0s).replace("AAE=", "!"))
+  for name in [".a.keys", "a.keys.tmp", "rejected/a.keys"] { folder.save(name, revoking(0s)) }
+  expect waiting_revocations(folder).is_empty()
 }
