@@ -1,0 +1,101 @@
+// Takes over the keys that the resolver already trusts, which need no hold-down.
+import ./dnskey { Dnskey, Flags, KeyId }
+import ./records { Record }
+import ./rollover { State }
+import ./tracker { Change, Tracker }
+
+table Outcome     | label: Str {
+  revoked         | "revoked"
+  trusted_already | "trusted already"
+  not_adopted     | "not adopted"
+  adopted         | "adopted"
+}
+
+// `key` is the key's first record, without the revoke bit.
+data Fate { key: Dnskey, outcome: Outcome }
+
+data Report {
+  fates: Map<KeyId, Fate>,  // in order of first appearance
+  changes: List<Change>,
+}
+
+// `waiting` has a record with the revoke bit for each key that a waiting observation would revoke.
+fn apply(edit tracker: Tracker, listed: [Record], waiting: Map<KeyId, Dnskey>) -> Report {
+  proved require every id, key in waiting { key.id == id and key.flags.is_revoked }
+
+  // Each of the file's keys gets the first outcome that fits, and no other key gets one.
+  claim every id: KeyId {
+    result.fates.get(id)?.outcome == outcome_of(id, (old tracker).state_of(id), listed, waiting)
+  }
+
+  // That's one event in its history at most, so the rules in history.stet go on holding.
+  claim every id: KeyId {
+    spec was = (old tracker).standing(id)
+    tracker.standing(id) == match outcome_of(id, was.state, listed, waiting) {
+      some(:revoked) => was.after_one(:revoked_without_date)
+      some(:adopted) => was.after_one(:adopted)
+      else => was
+    }
+  }
+
+  // These are the harms. Trust goes only to a key that the file lists and that nothing revokes.
+  claim every id: KeyId {
+    spec was = (old tracker).state_of(id)
+    if tracker.state_of(id).is_trusted() and not was.is_trusted() {
+      is_listed(listed, id) and not was.is_retired() and not is_revoked(id, listed, waiting)
+    }
+  }
+
+  // Nothing but a revocation costs a key its trust or its wait, and no file becomes late.
+  claim tracker.latest == old tracker.latest
+  claim every id: KeyId {
+    spec was = (old tracker).state_of(id)
+    tracker.state_of(id) == was
+      or (tracker.state_of(id).is_trusted() and not was.is_trusted())
+      or is_revoked(id, listed, waiting)
+  }
+
+  var changes = tracker.revoke(listed.map(record => waiting.get(record.key.id) else record.key))
+  pending = Set.of(listed.filter(record => record.is_pending).map(record => record.key.id))
+  var fates = Map<KeyId, Fate>()
+  for record in listed {
+    id = record.key.id
+    if fates.has(id) { continue }
+    key = Dnskey { flags: Flags { ..record.key.flags, is_revoked: false }, id }
+    outcome = decide(tracker.state_of(id), pending.has(id))
+    if outcome == :adopted and tracker.adopt(key) is some(change) { changes.push(change) }
+    fates[id] = Fate { key, outcome }
+  }
+
+  Report { fates, changes }
+}
+
+table decide(state: State, is_pending: Bool) -> Outcome {
+  :revoked(_) or :removed | _     => :revoked
+  :valid or :missing      | _     => :trusted_already
+  _                       | true  => :not_adopted
+  _                       | false => :adopted
+}
+
+spec fn outcome_of(
+  id: KeyId,
+  was: State,
+  listed: [Record],
+  waiting: Map<KeyId, Dnskey>,
+) -> Outcome? {
+  if not is_listed(listed, id) { return none }
+  if was.is_retired() or is_revoked(id, listed, waiting) { return :revoked }
+  if was.is_trusted() { return :trusted_already }
+  if any record in listed { record.key.id == id and record.is_pending } { return :not_adopted }
+  :adopted
+}
+
+spec fn is_listed(listed: [Record], id: KeyId) -> Bool {
+  any record in listed { record.key.id == id }
+}
+
+spec fn is_revoked(id: KeyId, listed: [Record], waiting: Map<KeyId, Dnskey>) -> Bool {
+  any record in listed {
+    record.key.id == id and (record.key.flags.is_revoked or waiting.has(id))
+  }
+}
