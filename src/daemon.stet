@@ -2,7 +2,6 @@
 import error
 import file_watch
 import io
-import logging
 import tasks
 import ./dnskey { KeyId }
 import ./inbox
@@ -35,7 +34,7 @@ pub fn run(inbox_path: Path, store: Store, policy: Policy) {
     last update.apply(updated) returned _ and identical(updated, tracker)
   }
 
-  claim never uses Store.load except [load]
+  claim never uses Store.load except [Store.resume]
   claim before Store.load(source) { identical(source, store) }
   claim before Store.commit(target) { identical(target, store) }
 
@@ -90,9 +89,9 @@ pub fn run(inbox_path: Path, store: Store, policy: Policy) {
   }
 
   // The watch begins before the first listing, so that no file can arrive unseen between the two.
-  var watch = file_watch.watch_tree(inbox_path, ["/{inbox.rejected_folder}"])
+  var watch = inbox.watch(inbox_path)
   folder = io.Folder.open_to_edit(inbox_path)
-  var tracker = load(store)
+  var tracker = store.resume()
   var held = inbox.HeldSince()
   var silence = Silence.new(policy.query_interval, read_clocks())
 
@@ -129,27 +128,6 @@ fn read_clocks() -> Time {
 spec fn was_revoked(id: KeyId) -> Bool {
   (any Store.load returned some(saved) { saved.state_of(id).is_retired() })
     or any inbox.read_batch returned batch { update.revokes(batch, id) }
-}
-
-fn load(store: Store) -> Tracker {
-  // Revocations are never forgotten while the anchor file says that there was a state.
-  claim if succeeds {
-    after Store.load returned none {
-      io.read(store.anchor_path) failed io.Error { reason: :missing, .. }
-        or any io.read(path) returned contents {
-          path == store.anchor_path and not contents.starts_with("; Written by holddown")
-        }
-    }
-  }
-
-  tracker = store.load() else {
-    store.check_fresh_start()
-    logging.warn("there's no saved state, so every key begins a hold-down")
-    return Tracker.new()
-  }
-
-  logging.info("resumed", [("latest_observation", "{tracker.latest}")])
-  tracker
 }
 
 // The resolver finds the folder by its path, so nothing more will arrive in one that's elsewhere.

@@ -1,9 +1,10 @@
 // The folder that the resolver drops observations into.
+import file_watch
 import io
 import ./dnskey { Dnskey, KeyId }
 import ./observation { Observation }
 
-pub const rejected_folder = "rejected"
+const rejected_folder = "rejected"
 
 // A key set has to fit in a DNS message of 64 KiB, so this is generous.
 const max_file_bytes = 1 << 20
@@ -53,6 +54,10 @@ type Verdict =
 const nothing_known = Observation { seen: Moment.epoch(), keys: [] }
 
 pub fn is_observation(name: Str) -> Bool { name.ends_with(".keys") and not name.starts_with(".") }
+
+pub fn watch(path: Path) -> file_watch.TreeWatch {
+  file_watch.watch_tree(path, ["/{rejected_folder}"])
+}
 
 // Reads the observations in the folder, and changes no file.
 pub fn read_batch(folder: io.Folder, edit held: HeldSince, now: MonotonicTime) -> Batch {

@@ -11,6 +11,28 @@ pub data Store { zone: Zone, state_path: Path, anchor_path: Path }
 data Saved { zone: Zone, tracker: Tracker }
 Saved is Json { is_saved = true }
 
+// The tracker that a run begins with.
+pub fn Store.resume(self) -> Tracker {
+  // Revocations are never forgotten while the anchor file says that there was a state.
+  claim if succeeds {
+    after Store.load returned none {
+      io.read(@anchor_path) failed io.Error { reason: :missing, .. }
+        or any io.read(path) returned contents {
+          path == @anchor_path and not contents.starts_with("; Written by holddown")
+        }
+    }
+  }
+
+  tracker = @load() else {
+    @check_fresh_start()
+    logging.warn("there's no saved state, so every key begins a hold-down")
+    return Tracker.new()
+  }
+
+  logging.info("resumed", [("latest_observation", "{tracker.latest}")])
+  tracker
+}
+
 // Returns none if nothing has been saved yet. A damaged file is an error, because starting afresh
 // would forget which keys were revoked.
 pub fn Store.load(self) -> Tracker? {
