@@ -1,8 +1,13 @@
 // Takes over the keys that the resolver already trusts, which need no hold-down.
+import error
+import io
 import ./dnskey { Dnskey, Flags, KeyId }
+import ./inbox
 import ./records { Record }
 import ./rollover { State }
+import ./store { Store }
 import ./tracker { Change, Tracker }
+import ./update
 
 table Outcome     | label: Str {
   revoked         | "revoked"
@@ -17,6 +22,61 @@ data Fate { key: Dnskey, outcome: Outcome }
 data Report {
   fates: Map<KeyId, Fate>,  // in order of first appearance
   changes: List<Change>,
+}
+
+pub fn run(inbox_path: Path, store: Store) {
+  // Its only write is one commit, so it's all or nothing, and the waiting files stay where they
+  // are.
+  claim never uses files except [files.read, Store.commit]
+  claim Store.commit.calls.size <= 1 and apply.calls.size <= 1
+  claim if succeeds { Store.commit returned _ }
+  claim before Console.print { Store.commit returned _ }
+
+  // It goes by the saved state, the anchor file and the folder of observations.
+  claim never uses Store.load except [Store.resume]
+  claim before Store.load(source) { identical(source, store) }
+  claim before io.Folder.open_to_read(path) { path == inbox_path }
+  claim before inbox.waiting_revocations(folder) {
+    any io.Folder.open_to_read returned opened { identical(opened, folder) }
+  }
+
+  claim before records.parse(zone, contents) {
+    zone == store.zone and io.read(store.anchor_path) returned contents
+  }
+
+  claim before apply(tracker, listed, waiting) {
+    last Store.load returned saved
+      and identical(tracker, saved else Tracker.new())
+      and last records.parse returned parsed
+      and identical(parsed, listed)
+      and last inbox.waiting_revocations returned found
+      and identical(found, waiting)
+  }
+
+  // What's saved is the outcome of that, and it has a trusted key.
+  claim before Store.commit(target, tracker) {
+    identical(target, store)
+      and last apply(updated) returned _
+      and identical(updated, tracker)
+      and any _, entry in tracker.keys { entry.state.is_trusted() }
+  }
+
+  // A folder that can't be watched would stop a normal start, so it stops this too.
+  _watch = inbox.watch(inbox_path)
+  folder = io.Folder.open_to_read(inbox_path)
+  var tracker = store.resume()
+  listed = records.parse(store.zone, io.read(store.anchor_path)) catch records.BadLine(bad) {
+    fail error.other("{store.anchor_path.display()}: {bad}")
+  }
+
+  report = apply(edit tracker, listed, inbox.waiting_revocations(folder))
+  if not tracker.keys.any((_, entry) => entry.state.is_trusted()) {
+    fail error.other("no key would be trusted, so nothing was adopted")
+  }
+
+  update.log_changes(report.changes)
+  store.commit(tracker)
+  for _, fate in report.fates { Console.print("key {fate.key.tag()}: {fate.outcome.label}") }
 }
 
 // `waiting` has a record with the revoke bit for each key that a waiting observation would revoke.

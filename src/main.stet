@@ -3,11 +3,13 @@ import cli
 import error
 import file_details
 import io
+import ./adoption
 import ./anchor_file { Zone }
 import ./daemon
 import ./inbox
 import ./rollover { Period, Policy }
 import ./store { Store }
+import ./tracker { Tracker }
 
 // Watches a folder of observed key sets, and keeps a resolver's trust anchors as RFC 5011 says.
 data Options {
@@ -17,6 +19,7 @@ data Options {
   query_interval: Period,    // a longer gap between observations restarts a hold-down
   hold_down: Period = 720h,  // how long a new key waits
   zone: Zone = ".",          // the zone whose keys these are
+  adopt: Bool,               // trust the keys in the anchor file at once, and exit
 }
 
 Options is cli.Cli {
@@ -38,17 +41,27 @@ claim never uses files except [
   io.Folder.open_to_edit,
 ]
 
-// The daemon's claims cover every save and every deletion, since nothing else makes one.
-claim never uses Store.commit except [daemon.run]
+// The claims of these two cover every save and every deletion, since nothing else makes one.
+claim never uses Store.commit except [daemon.run, adoption.run]
 claim never uses inbox.clear except [daemon.run]
 
 // It runs once, under the lock, with the zone and the periods that the operator gave.
 claim before daemon.run(_, store, policy) {
   daemon.run never called and lock_state returned _ and any cli.read<Options> returned options {
-    store.zone == options.zone
+    not options.adopt
+      and store.zone == options.zone
       and policy.hold_down == options.hold_down
       and policy.query_interval == options.query_interval
   }
+}
+
+// A key is adopted only if the operator asked for that, and then the daemon doesn't run.
+claim never uses Tracker.adopt except [adoption.run]
+
+claim before adoption.run(_, store) {
+  adoption.run never called
+    and lock_state returned _
+    and any cli.read<Options> returned options { options.adopt and store.zone == options.zone }
 }
 
 // The system releases the lock however this process ends, so it's never left stale.
@@ -86,7 +99,12 @@ fn run(options: Options) -> u8 {
 
   policy = Policy { hold_down: options.hold_down, query_interval: options.query_interval }
   store.check_anchor_path()
-  daemon.run(inbox_path, store, policy)
+  if options.adopt {
+    adoption.run(inbox_path, store)
+  } else {
+    daemon.run(inbox_path, store, policy)
+  }
+
   0
 }
 

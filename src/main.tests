@@ -445,13 +445,15 @@ test "no links let the anchor file be the state or an observation" with scenario
 const key_a = "257 15 AQEBAQEBAQEBAQEBAQEBAQEBAQEBAQEBAQEBAQEBAQE="
 const key_a_revoked = "385 15 AQEBAQEBAQEBAQEBAQEBAQEBAQEBAQEBAQEBAQEBAQE="
 const key_b = "257 15 AgICAgICAgICAgICAgICAgICAgICAgICAgICAgICAgI="  // Its tag is 9264.
+const key_c = "257 15 AwMDAwMDAwMDAwMDAwMDAwMDAwMDAwMDAwMDAwMDAwM="  // Its tag is 13376.
+const daily_arguments = "{paths} --query-interval 25h --hold-down 2d"
 
 fn day(number: Int) -> Moment { Moment.from_seconds(1_577_836_800) + 24h * number }
 
 fn key_set(seen: Moment, keys: [Str]) -> Text { "seen {seen}\n{keys.join("\n")}\nend\n" }
 
 fn start_daily() -> HostProcess {
-  process = start_command("{paths} --query-interval 25h --hold-down 2d")
+  process = start_command(daily_arguments)
   wait(1s)
   process
 }
@@ -494,7 +496,8 @@ test "if the state is lost, it won't start until the operator chooses to start a
     }
 
     write_file("anchors", written.lines()[1..].join("\n"))
-    expect start_daily().stderr().contains("warn: there's no saved state")
+    log = start_daily().stderr()
+    expect log.contains("warn: there's no saved state") and log.contains("--adopt")
     expect anchors() == [key_a, key_b]
   })
 }
@@ -649,6 +652,177 @@ test "a file waits for little over a minute from when it's found, whatever else 
     }
 
     expect anchors() == [key_b]
+  })
+}
+
+fn adopt() -> CommandResult { run_command("{daily_arguments} --adopt") }
+
+fn expect_adoption(lines: [Str]) {
+  result = adopt()
+  expect result.exit_code == 0 and result.stdout.lines() == lines
+}
+
+fn expect_refusal(reason: Str) {
+  files = (read_file("state/state.json"), read_file("anchors"))
+  result = adopt()
+  expect result.exit_code == 1 and result.stdout.is_empty() and result.stderr.contains(reason)
+  expect not result.stderr.contains("key changed state")
+  expect (read_file("state/state.json"), read_file("anchors")) == files
+}
+
+fn record(key: Str) -> Text {
+  ". IN DNSKEY {key.replace(" 15 ", " 3 15 ").replace(" 8 ", " 3 8 ")}"
+}
+
+fn anchor_text() -> Text { read_file("anchors") else panic("the anchor file is gone") }
+
+fn write_records(keys: [Str]) {
+  write_file("anchors", keys.map(key => "{record(key)}\n").join(""))
+}
+
+fn add_line(line: Str) { write_file("anchors", "{anchor_text()}{line}\n") }
+
+fn has_comment(comment: Str) -> Bool { anchor_text().contains("\n; {comment}\n") }
+
+test "adopted keys need no hold-down, and other keys still do" with scenarios {
+  on_machine(() => {
+    write_file(
+      "anchors",
+      """
+        ; our root keys
+        . IN DNSKEY 257 3 15 AQEBAQEBAQEBAQEBAQEBAQEBAQEBAQEBAQEBAQEBAQE=
+
+        . 86400 in dnskey 257 3 15 AgICAgICAgICAgICAgICAgIC AgICAgICAgICAgICAgI= ; standby
+        """,
+    )
+    expect_adoption(["key 5152: adopted", "key 9264: adopted"])
+    expect anchor_text().starts_with("; Written by holddown") and anchors() == [key_a, key_b]
+    written = io.stat("anchors")
+    expect_adoption(["key 5152: trusted already", "key 9264: trusted already"])
+    expect io.stat("anchors") == written
+
+    process = start_daily()
+    for number in 0..=1 { observe_day(number, [key_a, key_c]) }
+    expect anchors() == [key_a, key_b]
+    observe_day(2, [key_a, key_c])
+    expect anchors() == [key_a, key_b, key_c]
+    expect has_comment("key 5152: valid (adopted)") and has_comment("key 9264: missing (adopted)")
+    expect has_comment("key 13376: valid") and not process.stderr().contains("no key is trusted")
+
+    // A running copy and a lost state stop an adoption, as they stop a start.
+    expect_refusal("another holddown is using state")
+    stop(process)
+    io.remove_tree("state")
+    expect_refusal("the state is missing")
+    write_file("anchors", anchor_text().lines()[1..].join("\n"))
+    expect_adoption(["key 5152: adopted", "key 9264: adopted", "key 13376: adopted"])
+  })
+}
+
+test "an adopted key is revoked like any other" with scenarios {
+  on_machine(() => {
+    write_records([key_a, key_b])
+    expect_adoption(["key 5152: adopted", "key 9264: adopted"])
+    _ = start_daily()
+    observe_day(0, [key_a_revoked, key_b])
+    expect anchors() == [key_b] and has_comment("key 5152: revoked")
+    for number in 1..=4 { observe_day(number, [key_a, key_b]) }
+    expect anchors() == [key_b]
+  })
+}
+
+test "a key that the anchor file revokes or marks as pending isn't adopted" with scenarios {
+  on_machine(() => {
+    write_records([key_a, key_b, key_a_revoked, "{key_c} ;;state=1 [ ADDPEND ]"])
+    expect_adoption(["key 5152: revoked", "key 9264: adopted", "key 13376: not adopted"])
+    expect anchors() == [key_b]
+
+    _ = start_daily()
+    for number in 0..=1 { observe_day(number, [key_a, key_b, key_c]) }
+    expect anchors() == [key_b]
+    observe_day(2, [key_a, key_b, key_c])
+    expect anchors() == [key_b, key_c]
+  })
+}
+
+test "a key that's added by hand is adopted and logged, and another goes on waiting"
+    with scenarios {
+  on_machine(() => {
+    io.remove("anchors")
+    process = start_daily()
+    for number in 0..=1 { observe_day(number, [key_a]) }
+    observe_day(2, [key_a, key_b])
+    observe_day(3, [key_a, key_b, key_c])
+    stop(process)
+
+    add_line(record(key_c))
+    result = adopt()
+    expect result.exit_code == 0
+    expect result.stdout == "key 5152: trusted already\nkey 13376: adopted\n"
+    expect result.stderr.contains(
+      `key=13376 from="add_pending" to="valid" reason="it was adopted from the anchor file"`
+    )
+    expect has_comment("key 9264: add_pending since {day(2)}")
+
+    _ = start_daily()
+    observe_day(4, [key_a, key_b, key_c])
+    expect anchors() == [key_a, key_b, key_c]
+    expect has_comment("key 13376: valid (adopted)") and anchor_text().count("(adopted)") == 1
+  })
+}
+
+test "a revoked key that the anchor file still lists isn't adopted" with scenarios {
+  on_machine(() => {
+    io.remove("anchors")
+    process = start_daily()
+    for number in 0..=2 { observe_day(number, [key_a]) }
+    observe_day(3, [key_a_revoked])
+    stop(process)
+    expect anchors() == [key_a]
+
+    expect_refusal("no key would be trusted")
+    add_line(record(key_b))
+    expect_adoption(["key 5152: revoked", "key 9264: adopted"])
+    expect anchors() == [key_b]
+  })
+}
+
+test "a key that a waiting file would revoke isn't adopted, and the file stays" with scenarios {
+  on_machine(() => {
+    write_records([key_a, key_b])
+    observe_day(0, [key_a_revoked, key_b])
+    expect_adoption(["key 5152: revoked", "key 9264: adopted"])
+    expect anchors() == [key_b] and read_file("in/day0.keys") is not none
+
+    log = start_daily().stderr()
+    expect log.contains("info: observation") and not log.contains("late observation")
+    expect read_file("in/day0.keys") is none and anchors() == [key_b]
+  })
+}
+
+test "one bad line stops an adoption" with scenarios {
+  on_machine(() => {
+    write_records([key_a])
+    add_line(
+      each(
+        ". IN DS 20326 8 2 E06D44B8",
+        "example.org{record(key_b)}",
+        record(key_b.replace("257", "256")),
+        ". IN DNSKEY 257 3 15 !",
+      )
+    )
+    expect_refusal(`holddown: "anchors": line 2: `)
+    expect read_file("state/state.json") is none
+  })
+}
+
+test "there's no adoption without an anchor file that gives a trusted key" with scenarios {
+  on_machine(() => {
+    expect_refusal("no key would be trusted")
+    write_records([key_a_revoked, "{key_c} ; ADDPEND"])
+    expect_refusal("no key would be trusted")
+    io.remove("anchors")
+    expect_refusal("no such file")
   })
 }
 

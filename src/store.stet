@@ -25,7 +25,9 @@ pub fn Store.resume(self) -> Tracker {
 
   tracker = @load() else {
     @check_fresh_start()
-    logging.warn("there's no saved state, so every key begins a hold-down")
+    logging.warn(
+      "there's no saved state, so every key begins a hold-down, unless --adopt takes it from the anchor file"
+    )
     return Tracker.new()
   }
 

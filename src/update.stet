@@ -228,7 +228,7 @@ fn log_observation(accepted: Accepted, latest: Moment) {
   }
 }
 
-fn log_changes(changes: [Change]) {
+pub fn log_changes(changes: [Change]) {
   for change in changes {
     var fields: List<(LogLine, LogLine)> = [
       ("key", "{change.key.tag()}"),
