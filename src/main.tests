@@ -826,6 +826,120 @@ test "there's no adoption without an anchor file that gives a trusted key" with 
   })
 }
 
+test "adopting counts a revocation that's dated ahead or held up, and restarts no wait"
+    with scenarios {
+  on_machine(() => {
+    stop(start_on_day_3())
+    write_file("in/other.keys", each("", "nonsense\nend", key_set(day(4), [key_a])))
+    write_file("in/revoking.keys", key_set(each(day(0), day(5), date() + 1h), [key_a_revoked]))
+    waiting = io.list("in")
+    add_line(record(key_c))
+    expect_adoption(["key 5152: revoked", "key 13376: adopted"])
+    expect anchors() == [key_c] and has_comment("key 9264: add_pending since {day(2)}")
+    expect io.list("in") == waiting
+  })
+}
+
+test "a trusted key that's no longer in the anchor file is put back" with scenarios {
+  on_machine(() => {
+    stop(start_on_day_3())
+    write_records([key_c])
+    expect_adoption(["key 13376: adopted"])
+    expect anchors() == [key_a, key_c]
+  })
+}
+
+test "adopting doesn't end a silence" with scenarios {
+  on_machine(() => {
+    stop(start_on_day_3())
+    add_line(record(key_c))
+    expect_adoption(["key 5152: trusted already", "key 13376: adopted"])
+    expect start_daily().stderr().contains("{silence_alarm} latest_observation={day(3)}")
+  })
+}
+
+test "without --adopt, nothing is adopted" with scenarios {
+  on_machine(() => {
+    write_records([key_c])
+    stop(start_on_day_3())
+    add_line(record(key_c))
+    _ = start_daily()
+    expect anchors() == [key_a]
+  })
+}
+
+test "whatever stops a start stops an adoption in the same way" with scenarios {
+  on_machine(() => {
+    stop(start_on_day_3())
+    add_line(record(key_c))
+    var options: Text = daily_arguments
+    match each(0..8) {
+      0 => _ = start_daily()
+      1 => io.remove_tree("state")
+      2 => write_file("state/state.json", "[")
+      3 => options.add(" --zone example.")
+      4 => io.remove_tree("in")
+      5 => options = options.replace("--observations in", "--observations in/README")
+      6 => options = options.replace("--anchors anchors", "--anchors nowhere/anchors")
+      else => options = options.replace("--anchors anchors", "--anchors state/state.json")
+    }
+
+    files = (read_file("state/state.json"), read_file("anchors"))
+    refusal = run_command("{options} --adopt")
+    expect refusal.exit_code != 0 and refusal == run_command(options)
+    expect (read_file("state/state.json"), read_file("anchors")) == files
+  })
+}
+
+test "a start or a second adoption can't get in at any point of an adoption" with scenarios {
+  on_machine(() => {
+    write_records([key_a, key_b])
+    rival = each(daily_arguments, "{daily_arguments} --adopt")
+    operation = each(1..=80)
+    (first, second) = sim.pause_at_file_operation(
+      operation,
+      1m,
+      () => adopt(),
+      _ => {
+        process = start_command(rival)
+        wait(1s)
+        stop(process)
+        process.stdout()
+      },
+    )
+
+    // The last choice is past the end, so no operation is left out.
+    if operation == 80 { expect second is none }
+    expect first.exit_code == 0 and anchors() == [key_a, key_b]
+    expect (first.stdout + (second else "")).count(": adopted") == 2
+  })
+}
+
+test "whatever fails, adopting is all or nothing, and the state comes first" with scenarios {
+  on_machine(() => {
+    if each(false, true) { stop(start_on_day_3()) }
+    write_records([key_a, key_b, key_a_revoked, key_c])
+    (old_state, old_anchors) = (read_file("state/state.json"), anchor_text())
+    result = simulate(() => adopt())
+    (left_state, left_anchors) = (read_file("state/state.json"), anchor_text())
+
+    // A normal start finishes an adoption that was saved, and doing it again finishes any.
+    if left_state != old_state and each(false, true) {
+      stop(start_daily())
+    } else {
+      expect adopt().exit_code == 0
+    }
+
+    expect anchors() == [key_b, key_c] and has_comment("key 5152: revoked")
+    expect anchor_text().count("valid (adopted)") == 2
+    is_saved = left_state == read_file("state/state.json")
+    is_written = left_anchors == anchor_text()
+    expect is_saved or left_state == old_state
+    expect (is_saved and is_written) or left_anchors == old_anchors
+    if result.exit_code == 0 or not result.stdout.is_empty() { expect is_written }
+  })
+}
+
 const silence_alarm = "error: ALARM: observations have stopped"
 
 fn start_hourly() -> HostProcess { start_command("{paths} --query-interval 1h --hold-down 2s") }
@@ -936,6 +1050,7 @@ type Action =
   | observe_for_hours(count: Hours, first: Roll, second: Roll)
   | observe_late(minutes_ago: u8, first: Roll, second: Roll)
   | observe_ahead(extra_hours: u16, first: Roll, second: Roll)
+  | adopt(first: Roll, second: Roll)
   | drop_bad_file
   | miss_a_query
   | restart
@@ -948,6 +1063,7 @@ data ModelKey {
   bytes: Text,
   streak: List<Moment> = [],
   has_waited: Bool = false,
+  is_adopted: Bool = false,
   is_revoked: Bool = false,
 }
 
@@ -972,6 +1088,27 @@ fn ModelKey.see(edit self, roll: Roll, seen: Moment, is_late: Bool) -> Text {
   "257 8 {@bytes}"
 }
 
+fn ModelKey.is_trusted(self) -> Bool { (@has_waited or @is_adopted) and not @is_revoked }
+
+// Adds the key's record to the anchor file, or not, and returns what adopting should print for it.
+fn ModelKey.adopt(edit self, roll: Roll, is_in_file: Bool) -> Text? {
+  if roll >= 10 and not is_in_file { return none }
+  if roll < 10 {
+    add_line(
+      record(
+        "{if roll == 7 { 385 } else { 257 }} 8 {@bytes} ; {if roll >= 8 { "ADDPEND" } else { "" }}"
+      )
+    )
+  }
+
+  if roll == 7 { @is_revoked = true }
+  if @is_revoked { return "revoked" }
+  if @is_trusted() { return "trusted already" }
+  if roll is 8 | 9 { return "not adopted" }
+  @is_adopted = true
+  "adopted"
+}
+
 data Model { keys: List<ModelKey>, newest: Moment = Moment.epoch(), anchors: List<Text> = [] }
 
 fn Model.observe(edit self, seen: Moment, first: Roll, second: Roll) {
@@ -994,9 +1131,37 @@ fn Model.observe_ahead(edit self, seen: Moment, first: Roll, second: Roll) {
   @check_anchors()
 }
 
+// If it's refused, the operator takes the new records out again.
+fn Model.adopt(edit self, rolls: [Roll]) {
+  (keys_before, text_before) = (@keys, anchor_text())
+  if not text_before.ends_with("\n") { add_line("") }
+  var lines = List<Text>()
+  for at, roll in rolls {
+    is_in_file = @anchors.has("257 8 {@keys[at].bytes}")
+    if @keys[at].adopt(roll, is_in_file) is some(outcome) {
+      lines.push("key {1034 + at}: {outcome}")
+    }
+  }
+
+  result = run_command("{arguments} --adopt")
+  if @keys.any(key => key.is_trusted()) {
+    expect result.exit_code == 0 and result.stdout.lines().sorted().join("\n") == lines.join("\n")
+  } else {
+    expect result.exit_code == 1 and result.stdout.is_empty()
+    @keys = keys_before
+    write_file("anchors", text_before)
+  }
+
+  @check_anchors()
+}
+
 fn Model.check_anchors(edit self) {
-  trusted = @keys.filter(key => key.has_waited and not key.is_revoked)
-  if not trusted.is_empty() { @anchors = trusted.map(key => "257 8 {key.bytes}") }
+  trusted = @keys.filter(key => key.is_trusted())
+  if not trusted.is_empty() {
+    @anchors = trusted.map(key => "257 8 {key.bytes}")
+    expect anchor_text().count("(adopted)") == trusted.count(key => key.is_adopted)
+  }
+
   expect anchors().sorted() == @anchors
 }
 
@@ -1017,6 +1182,11 @@ test "the anchor file agrees with a plain model, whatever happens" (actions: Act
           model.observe(date() - 1m * Int(minutes_ago), first, second)
         :observe_ahead(extra_hours, first, second) =>
           model.observe_ahead(date() + 6m + 1h * Int(extra_hours), first, second)
+        :adopt(first, second) => {
+          stop(process)
+          model.adopt([first, second])
+          process = start()
+        }
         :drop_bad_file => {
           write_file("in/bad.keys", "nonsense\nend")
           wait(1s)
