@@ -36,3 +36,12 @@ for day in 1 2; do
   catch_up --query-interval 24h --hold-down 24h
 done
 test "$(grep -c DNSKEY anchors)" = 95001
+
+# An anchor file with 95,000 more keys, while a file that revokes the first 95,000 is waiting.
+{ echo "seen 2021-01-03T00:00:00Z"; sed 's/^257/385/' keys; echo end; } > in/3.keys
+sed 's/^257 8/. IN DNSKEY 257 3 10/' keys >> anchors
+"$PROGRAM" --observations in --state state --anchors anchors --query-interval 24h --adopt \
+  > outcomes 2>> log
+test "$(grep -c ': revoked' outcomes)" = 95000
+test "$(grep -c ': adopted' outcomes)" = 95000
+test "$(grep -c DNSKEY anchors)" = 95001

@@ -4,6 +4,7 @@ set -eu
 
 old='15 l02Woi0iS8Aa25FQkUd9RMzZHJpBoRQwAQEX1SxZJA4='  # Its tag is 3613.
 new='15 zPnZ/QwEe7S8C5SPz2OfS5RR40ATk2/rYnE9xHIEijs='  # Its tag is 35217.
+spare='AQEBAQEBAQEBAQEBAQEBAQEBAQEBAQEBAQEBAQEBAQE='   # Its tag is 5152.
 
 # wait_for TEST...: waits up to thirty seconds for the test to pass.
 wait_for() {
@@ -19,6 +20,10 @@ wait_for() {
 start() {
   "$PROGRAM" --observations in --state state --anchors anchors --query-interval 25h 2>> log &
   pid=$!
+}
+
+adopt() {
+  "$PROGRAM" --observations in --state state --anchors anchors --query-interval 25h --adopt 2>> log
 }
 
 # observation DAY KEY...: prints an observation from that many days into 2020.
@@ -85,6 +90,13 @@ observe 63 63 "257 $old" "385 $new"
 grep -q 'ALARM: no key is trusted' log
 cmp anchors before
 
+# It won't adopt while it's running.
+echo ". IN DNSKEY 257 3 15 $spare" >> anchors
+status=0
+adopt || status=$?
+test $status = 1
+grep -q 'another holddown' log
+
 # It stops when there's nothing left to watch.
 mv in elsewhere
 status=0
@@ -104,3 +116,8 @@ wait_for grep -q 'moved or removed' log
 status=0
 wait $pid || status=$?
 test $status = 1
+
+# Once it has stopped, the key that was added by hand is adopted, and the revoked one isn't.
+adopt > outcomes
+printf 'key 35217: revoked\nkey 5152: adopted\n' | cmp - outcomes
+test "$(trusted)" = 5152
