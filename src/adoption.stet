@@ -25,8 +25,7 @@ data Report {
 }
 
 pub fn run(inbox_path: Path, store: Store) {
-  // Its only write is one commit, so it's all or nothing, and the waiting files stay where they
-  // are.
+  // Its only write is one commit, so it's all or nothing, and no waiting file is touched.
   claim never uses files except [files.read, Store.commit]
   claim Store.commit.calls.size <= 1 and apply.calls.size <= 1
   claim if succeeds { Store.commit returned _ }
@@ -118,7 +117,29 @@ fn apply(edit tracker: Tracker, listed: [Record], waiting: Map<KeyId, Dnskey>) -
   var changes = tracker.revoke(listed.map(record => waiting.get(record.key.id) else record.key))
   pending = Set.of(listed.filter(record => record.is_pending).map(record => record.key.id))
   var fates = Map<KeyId, Fate>()
-  for record in listed {
+  spec after_revoking = tracker
+  prove every id: KeyId {
+    spec was = (old tracker).standing(id)
+    tracker.standing(id)
+      == if is_revoked(id, listed, waiting) { was.after_one(:revoked_without_date) } else { was }
+  }
+
+  prove every id: KeyId {
+    pending.has(id) == any record in listed { record.key.id == id and record.is_pending }
+  }
+
+  for at, record in listed {
+    invariant every id: KeyId { fates.has(id) == is_listed(listed[..at], id) }
+    invariant every id, fate in fates {
+      fate.outcome == decide(after_revoking.state_of(id), pending.has(id))
+    }
+
+    invariant tracker.latest == after_revoking.latest
+    invariant every id: KeyId {
+      tracker.state_of(id)
+        == if fates.get(id)?.outcome == :adopted { :valid } else { after_revoking.state_of(id) }
+    }
+
     id = record.key.id
     if fates.has(id) { continue }
     key = Dnskey { flags: Flags { ..record.key.flags, is_revoked: false }, id }
