@@ -86,7 +86,8 @@
 - The log names a key by its tag without the revoke bit. A revocation also gives its record's tag.
 - A change is logged before it's saved, so after a crash it may be logged twice.
 - Adopting counts the revocations in each waiting file that's well formed, even if it's dated ahead or
-  would be held up by an unfinished one. A file that's unfinished or has any other fault revokes nothing.
+  would be held up by an unfinished one. A file that's unfinished or has any other fault revokes
+  nothing.
 - A key that adopting revokes is taken to have been last listed at the newest observation.
 - Adopting prints the tag of a key's first record, and an adopted key has that record's flags until
   it's next seen. `ADDPEND` counts only in capitals, and only on the record's own line.

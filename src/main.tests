@@ -826,6 +826,16 @@ test "there's no adoption without an anchor file that gives a trusted key" with 
   })
 }
 
+test "an anchor file that can't be read stops an adoption, even if keys are trusted"
+    with scenarios {
+  on_machine(() => {
+    stop(start_on_day_3())
+    add_line(record(key_c))
+    file_details.chmod("anchors", 0o200)
+    expect_refusal("denied")
+  })
+}
+
 test "adopting counts a revocation that's dated ahead or held up, and restarts no wait"
     with scenarios {
   on_machine(() => {
