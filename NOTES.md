@@ -1,16 +1,20 @@
 # Notes
 
 ## Open questions about the spec
-- **Should adopting act on a waiting revocation of a trusted key that isn't in the anchor file?** It
-  doesn't, since such keys keep their state. So the key is written to the anchor file, and stays until
-  the next start applies the revocation. The other choice is to revoke it at once.
+- **Should a revoked key that's forgotten be able to earn trust again?** It can't, by rule 2. Its
+  comment goes, but the state keeps the revocation, so it gets no new hold-down and can't be adopted.
+- **Should `--forget` work if no key would be trusted afterward?** It's refused, since rule 5 would
+  leave the old anchor file in place, and the resolver would go on trusting what it lists. So the last
+  trusted key can't be forgotten until there's another, and no key can be while none is trusted.
+- **How should an operator name one of two keys that share a tag?** There's no way, so neither can be
+  forgotten, even if the other is revoked.
 
 ## Rules that must always hold
 1. A key is trusted only after it was in every observation for a full hold-down, with no gap longer
    than the query interval. A gap restarts its wait. The one exception is a key that's adopted.
-2. A revoked key is never trusted again, even if it comes back without the bit, unless the operator
-   chooses to start afresh.
-3. A trusted key stays trusted until it's revoked, even while it's missing.
+2. A revoked key is never trusted again, even if it's forgotten or comes back without the bit, unless
+   the operator chooses to start afresh.
+3. A trusted key stays trusted until it's revoked or the operator forgets it, even while it's missing.
 4. The anchor file is replaced only after the state that justifies it is saved.
 5. An anchor file with no trusted key is never written. An alarm is raised instead.
 6. A restart or a crash loses no observation, and every hold-down resumes where it left off.
@@ -22,6 +26,11 @@
     never to one that's revoked, or that a waiting observation would revoke.
 11. Adopting is all or nothing, even if it's killed. It isn't an observation: it restarts no wait,
     makes no file late, doesn't end a silence, and leaves the waiting files where they are.
+12. Only `--forget` forgets a key, and it changes only the key that's named. Every other key keeps its
+    trust, or its wait.
+13. A forgotten key gets no trust without a whole new hold-down, unless it's adopted anew.
+14. Forgetting is all or nothing, even if it's killed. It isn't an observation: it makes no file late,
+    doesn't end a silence, and leaves the waiting files where they are.
 
 ## Other rules
 - The resolver checks the signatures. It drops only key sets that it validated, with a revoke bit only
@@ -88,9 +97,18 @@
 - Adopting counts the revocations in each waiting file that's well formed, even if it's dated ahead or
   would be held up by an unfinished one. A file that's unfinished or has any other fault revokes
   nothing.
+- Adopting revokes a trusted key that a waiting observation would revoke, even if the anchor file
+  doesn't list it. It logs that, but prints no line for it. Any other unlisted key keeps its state.
 - A key that adopting revokes is taken to have been last listed at the newest observation.
 - Adopting prints the tag of a key's first record, and an adopted key has that record's flags until
   it's next seen. `ADDPEND` counts only in capitals, and only on the record's own line.
 - The anchor file that's adopted may have CR LF line ends, indented records, and any bytes in a comment.
 - An adoption takes effect when the state is saved. If it's stopped or fails after that, adopting again
   or a normal start writes the anchor file.
+- Forgetting takes effect when the state is saved, which rule 4 puts first. If it's stopped or the disk
+  fails after that, the anchor file still shows the key until a normal start. Meanwhile, forgetting it
+  again is refused and says so, and adopting would take the key's record anew.
+- Forgetting doesn't read the waiting files. They count toward the key's new hold-down, and a revocation
+  in one of them, of that key or another, takes effect at the next start or adoption.
+- A revoked key that's forgotten has no tag for `--forget` to match. Its comment comes back if an
+  observation that isn't late lists it.
