@@ -93,6 +93,7 @@ fn apply(edit tracker: Tracker, listed: [Record], waiting: Map<KeyId, Dnskey>) -
     tracker.standing(id) == match outcome_of(id, was.state, listed, waiting) {
       some(:revoked) => was.after_one(:revoked_without_date)
       some(:adopted) => was.after_one(:adopted)
+      none if was.state.is_trusted() and waiting.has(id) => was.after_one(:revoked_without_date)
       else => was
     }
   }
@@ -101,9 +102,12 @@ fn apply(edit tracker: Tracker, listed: [Record], waiting: Map<KeyId, Dnskey>) -
   claim every id: KeyId {
     spec was = (old tracker).state_of(id)
     if tracker.state_of(id).is_trusted() and not was.is_trusted() {
-      is_listed(listed, id) and not was.is_retired() and not is_revoked(id, listed, waiting)
+      is_listed(listed, id) and not was.is_retired() and not is_revoked(id, was, listed, waiting)
     }
   }
+
+  // Listed or not, no key is left trusted that a waiting observation would revoke.
+  claim every id, _ in waiting { not tracker.state_of(id).is_trusted() }
 
   // Nothing but a revocation costs a key its trust or its wait, and no file becomes late.
   claim tracker.latest == old tracker.latest
@@ -111,17 +115,23 @@ fn apply(edit tracker: Tracker, listed: [Record], waiting: Map<KeyId, Dnskey>) -
     spec was = (old tracker).state_of(id)
     tracker.state_of(id) == was
       or (tracker.state_of(id).is_trusted() and not was.is_trusted())
-      or is_revoked(id, listed, waiting)
+      or is_revoked(id, was, listed, waiting)
   }
 
-  var changes = tracker.revoke(listed.map(record => waiting.get(record.key.id) else record.key))
+  of_listed = listed.map(record => waiting.get(record.key.id) else record.key)
+  of_trusted = waiting.values().filter(key => tracker.state_of(key.id).is_trusted())
+  var changes = tracker.revoke(of_listed + of_trusted)
   pending = Set.of(listed.filter(record => record.is_pending).map(record => record.key.id))
   var fates = Map<KeyId, Fate>()
   spec after_revoking = tracker
   prove every id: KeyId {
     spec was = (old tracker).standing(id)
     tracker.standing(id)
-      == if is_revoked(id, listed, waiting) { was.after_one(:revoked_without_date) } else { was }
+      == if is_revoked(id, was.state, listed, waiting) {
+        was.after_one(:revoked_without_date)
+      } else {
+        was
+      }
   }
 
   prove every id: KeyId {
@@ -165,7 +175,7 @@ spec fn outcome_of(
   waiting: Map<KeyId, Dnskey>,
 ) -> Outcome? {
   if not is_listed(listed, id) { return none }
-  if was.is_retired() or is_revoked(id, listed, waiting) { return :revoked }
+  if was.is_retired() or is_revoked(id, was, listed, waiting) { return :revoked }
   if was.is_trusted() { return :trusted_already }
   if any record in listed { record.key.id == id and record.is_pending } { return :not_adopted }
   :adopted
@@ -175,8 +185,8 @@ spec fn is_listed(listed: [Record], id: KeyId) -> Bool {
   any record in listed { record.key.id == id }
 }
 
-spec fn is_revoked(id: KeyId, listed: [Record], waiting: Map<KeyId, Dnskey>) -> Bool {
-  any record in listed {
+spec fn is_revoked(id: KeyId, was: State, listed: [Record], waiting: Map<KeyId, Dnskey>) -> Bool {
+  (was.is_trusted() and waiting.has(id)) or any record in listed {
     record.key.id == id and (record.key.flags.is_revoked or waiting.has(id))
   }
 }

@@ -60,11 +60,20 @@ test "a revocation comes first, wherever it is and whatever the key's state" {
     == [revoked(1), revoked(2), revoked(5), revoked(6)]
 }
 
-test "keys that aren't in the file keep their state, even if a revocation is waiting" {
+test "keys that aren't in the file keep their state" {
+  var tracker = in_every_state()
+  expect outcomes(apply(edit tracker, [Record { key: key(7) }], Map())) == [:adopted]
+  expect states(tracker) == states(in_every_state()) and tracker.latest == day(7)
+}
+
+test "a waiting revocation counts for a key that isn't in the file only if it's trusted" {
   var tracker = in_every_state()
   waiting = Map.of(numbers, number => (key(number).id, revoked(number)))
-  expect outcomes(apply(edit tracker, [Record { key: key(7) }], waiting)) == [:adopted]
-  expect states(tracker) == states(in_every_state()) and tracker.latest == day(7)
+  report = apply(edit tracker, [Record { key: key(7) }], waiting)
+  expect outcomes(report) == [:adopted]
+  expect report.changes.filter_map(change => change.revoked_as) == [revoked(1), revoked(2)]
+  expect states(tracker)[..2] == [:revoked(day(7)), :revoked(day(7))]
+  expect states(tracker)[2..] == states(in_every_state())[2..] and tracker.latest == day(7)
 }
 
 test "keys are told apart by their bytes, and reported once each by their first records" {

@@ -859,6 +859,33 @@ test "a trusted key that's no longer in the anchor file is put back" with scenar
   })
 }
 
+test "a trusted key that a waiting file would revoke isn't put back, and that's only logged"
+    with scenarios {
+  on_machine(() => {
+    write_records([key_a, key_b])
+    expect_adoption(["key 5152: adopted", "key 9264: adopted"])
+    write_file("anchors", anchor_text().replace("{record(key_a)} ; key 5152\n", ""))
+    observe_day(0, [key_a_revoked, key_b])
+    result = adopt()
+    expect result.exit_code == 0 and result.stdout == "key 9264: trusted already\n"
+    expect result.stderr.contains(
+      `key=5152 from="valid" to="revoked" reason="its revoke bit is set"`
+    )
+    expect anchors() == [key_b] and has_comment("key 5152: revoked")
+    expect read_file("in/day0.keys") is not none
+  })
+}
+
+test "there's no adoption if the only trusted key is unlisted, and about to be revoked"
+    with scenarios {
+  on_machine(() => {
+    stop(start_on_day_3())
+    write_records([])
+    observe_day(4, [key_a_revoked, key_b])
+    expect_refusal("no key would be trusted")
+  })
+}
+
 test "adopting doesn't end a silence" with scenarios {
   on_machine(() => {
     stop(start_on_day_3())
