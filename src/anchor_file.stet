@@ -1,5 +1,6 @@
 // The file that the resolver reads, which has a DNSKEY record for each trusted key, in the format
-// of a zone file. Comments above the records give the state of each key, trusted or not.
+// of a zone file. Comments above the records give the state of each key, trusted or not,
+// unless the operator has forgotten it.
 import codec
 import ./dnskey { Dnskey }
 import ./tracker { Tracker }
@@ -65,6 +66,7 @@ fn record(zone: Zone, key: Dnskey) -> Text {
 fn states(tracker: Tracker) -> Text {
   var comments = ""
   for id, entry in tracker.keys {
+    if not entry.is_shown() { continue }
     comments.add("; key {entry.key(id).tag()}: {entry.state.label()}")
     if entry.state is :add_pending(since) { comments.add(" since {since}") }
     if entry.is_adopted and entry.state.is_trusted() { comments.add(" (adopted)") }

@@ -37,6 +37,21 @@ test "an adopted key's comment says so for as long as it's trusted" {
     """
 }
 
+test "a forgotten key has neither a record nor a comment" {
+  var tracker = Tracker.new()
+  for day in 0..=3 {
+    _ = tracker.observe(on_day(day, [key(1), key(2), revoked(3)]), policy)
+  }
+
+  for number in 2..=3 { _ = tracker.forget(key(u8(number)).id) }
+  expect render(".", tracker) == """
+    ; Written by holddown. Edits will be lost.
+    ; key 1034: valid
+    . IN DNSKEY 257 3 8 AAE= ; key 1034
+
+    """
+}
+
 test "there's no file without a trusted key" {
   var tracker = Tracker.new()
   expect render(".", tracker) is none

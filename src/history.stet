@@ -12,6 +12,7 @@ pub type Event =
   | revoked_without_date  // by a rejected file, or by an adoption
   | clock_set_back(to: Moment)
   | adopted
+  | forgotten
 
 // All that a tracker remembers that bears on one key.
 pub data Standing { state: State, latest: Moment }
@@ -36,6 +37,10 @@ pub spec fn Standing.after_one(self, event: Event) -> Standing {
     :clock_set_back(to) => Standing { state: without_wait, latest: to }
     :adopted => Standing {
       state: if @state.is_retired() or @state.is_trusted() { @state } else { :valid },
+      latest: @latest,
+    }
+    :forgotten => Standing {
+      state: if @state.is_retired() { @state } else { :start },
       latest: @latest,
     }
   }
@@ -66,13 +71,16 @@ pub proof fn revocation_is_final(history: [Event]) {
   if not history.is_empty() { revocation_is_final(history[..history.size - 1]) }
 }
 
-pub proof fn only_revocation_ends_trust(before: Standing, events: [Event]) {
+pub proof fn only_revoking_or_forgetting_ends_trust(before: Standing, events: [Event]) {
   require before.state.is_trusted()
-  claim before.after(events).state.is_trusted() == not has_revocation(events)
+  claim if not events.has(:forgotten) {
+    before.after(events).state.is_trusted() == not has_revocation(events)
+  }
+
   claim before.after(events).state.is_retired() == has_revocation(events)
 
   if not events.is_empty() {
-    only_revocation_ends_trust(before, events[..events.size - 1])
+    only_revoking_or_forgetting_ends_trust(before, events[..events.size - 1])
   }
 }
 

@@ -35,6 +35,8 @@ pub type Reason =
   | rejected_file
   | clock_set_back
   | adopted
+  | forgotten
+  | forgotten_while_revoked
 
 pub Reason is Shown {
   fn text(self) -> LogLine {
@@ -50,6 +52,8 @@ pub Reason is Shown {
       :rejected_file => "it may have been absent from an observation that was rejected"
       :clock_set_back => "the clock was set back"
       :adopted => "it was adopted from the anchor file"
+      :forgotten => "the operator forgot it"
+      :forgotten_while_revoked => "the operator forgot it, but it can never be trusted again"
     }
   }
 }

@@ -32,6 +32,14 @@ test "a state from before keys could be adopted still loads" {
   expect root_store().load() == trusting([1])
 }
 
+test "a state from before keys could be forgotten still loads, and hides no key" {
+  io.save("state.json", concat([
+    `{"zone":".","tracker":{"latest":"2026-01-04T00:00:00.000Z","keys":[`,
+    `[{"algorithm":8,"public_key":"AAE="},{"flags":257,"state":"removed","is_adopted":true}]]}}`,
+  ]))
+  expect root_store().resume().keys[key(1).id].is_shown()
+}
+
 test "the state is on the disk before the anchor file is touched" {
   root_store().commit(trusting([1]))
   expect Disk.draft.calls.map(call => call.args.name) == ["state.json", "anchors"]

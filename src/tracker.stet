@@ -8,7 +8,8 @@ import ./rollover { Policy, Reason, Sighting, State }
 pub data Entry {
   flags: OtherBits,
   state: State,
-  is_adopted: Bool = false,  // It got its trust without a hold-down.
+  is_adopted: Bool = false,    // It got its trust without a hold-down.
+  is_forgotten: Bool = false,  // It's only kept so that its revocation is remembered.
 }
 
 pub type Tracker {
@@ -64,6 +65,9 @@ fn state_in(keys: Map<KeyId, Entry>, id: KeyId) -> State { keys.get(id)?.state e
 pub fn Entry.key(self, id: KeyId) -> Dnskey {
   Dnskey { flags: Flags { is_revoked: false, other_bits: @flags }, id }
 }
+
+// Whether the key has a comment in the anchor file, and so a tag that the operator can name it by.
+pub fn Entry.is_shown(self) -> Bool { not (@is_forgotten and @state.is_retired()) }
 
 // `waiting` are the observations that are no newer, and are yet to be applied. A key that one of
 // them lacks can't gain trust.
@@ -147,6 +151,25 @@ pub fn Tracker.adopt(edit self, key: Dnskey) -> Change? {
   Change { key: entry.key(key.id), from, to: entry.state, reason: :adopted }
 }
 
+// Takes a key off the books. A revoked one is only hidden, or it could come back as a new one.
+pub fn Tracker.forget(edit self, id: KeyId) -> Change {
+  proved require @keys.has(id)
+  claim @standing(id) == (old self).standing(id).after_one(:forgotten)
+  claim if @keys.get(id) is some(entry) { not entry.is_shown() }
+  claim @latest == old @latest
+  claim every other: KeyId { other == id or @keys.get(other) == (old @keys).get(other) }
+
+  entry = @keys[id]
+  (key, from) = (entry.key(id), entry.state)
+  if from.is_retired() {
+    @keys[id].is_forgotten = true
+    return Change { key, from, to: from, reason: :forgotten_while_revoked }
+  }
+
+  @keys.retain((other, _) => other != id)
+  Change { key, from, to: :start, reason: :forgotten }
+}
+
 // Accepts observations from after `time` again. No wait survives it, since a wait's times would be
 // from two different clocks.
 pub fn Tracker.rewind(edit self, time: Moment) -> List<Change> {
@@ -196,8 +219,9 @@ fn step_keys(
     }
 
     flags = listed.get(id)
-    if flags is some(newest) and not newest.is_revoked and seen > latest {
-      entry.flags = newest.other_bits
+    if flags is some(newest) and seen > latest {
+      entry.is_forgotten = false
+      if not newest.is_revoked { entry.flags = newest.other_bits }
     }
 
     step = entry.state.step(sighting_of(flags, contested.has(id)), seen, latest, policy)

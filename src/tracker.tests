@@ -96,6 +96,51 @@ test "adopting doesn't change a key that's valid, missing, revoked or removed" {
   expect tracker.adopt(key(u8(each(1..=4)), 0x8101)) is none and tracker == before
 }
 
+// Key 1 is valid, 2 is missing, 3 is revoked, 4 is removed, 5 is waiting, and 6 was adopted.
+fn in_every_state() -> Tracker {
+  var tracker = Tracker.new()
+  tracker.see(0, 3, [key(1), key(2), revoked(4)])
+  tracker.see(4, 6, [key(1), revoked(3), key(5)])
+  _ = tracker.adopt(key(6))
+  tracker
+}
+
+test "forgetting a key leaves the others as they were, in order, and isn't an observation" {
+  var tracker = in_every_state()
+  id = key(u8(each(1..=6))).id
+  others = tracker.keys.entry_list().filter(one => one.key != id)
+  _ = tracker.forget(id)
+  expect tracker.keys.entry_list().filter(one => one.value.is_shown()) == others
+  expect tracker.latest == day(6)
+}
+
+test "a forgotten key waits out a whole new hold-down, which no late observation begins" {
+  var tracker = in_every_state()
+  number = u8(each(1, 2, 5, 6))
+  from = tracker.state(number)
+  expect tracker.forget(key(number).id)
+    == Change { key: key(number), from, to: :start, reason: :forgotten }
+  tracker.see(0, 9, [key(number)])
+  expect tracker.state(number) == :add_pending(day(7))
+  tracker.see(10, 10, [key(number)])
+  expect tracker.keys[key(number).id] == Entry { flags: 257, state: :valid }
+}
+
+test "a revoked key that's forgotten stays revoked, and is hidden until it's listed again" {
+  var tracker = in_every_state()
+  number = u8(each(3, 4))
+  id = key(number).id
+  expect tracker.forget(id).reason == :forgotten_while_revoked
+  expect tracker.adopt(key(number)) is none
+
+  listed = each(key(number), revoked(number))
+  tracker.see(0, 6, [listed])
+  tracker.see(7, 10, [])
+  expect not tracker.keys[id].is_shown()
+  tracker.see(11, 20, [listed])
+  expect tracker.keys[id].is_shown() and tracker.state(number).is_retired()
+}
+
 // The generated histories have two keys, which are mostly present and mostly seen on time.
 type Roll = Int where 0 <= it < 20
 data Query { delay: Roll, first: Roll, second: Roll }

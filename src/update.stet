@@ -241,7 +241,8 @@ pub fn log_changes(changes: [Change]) {
     if change.revoked_as is some(record) { fields.push(("revoked_tag", "{record.tag()}")) }
 
     match (change.from, change.to) {
-      (:add_pending(_), :start | :add_pending(_)) => logging.warn("hold-down restarted", fields)
+      (:add_pending(_), :start | :add_pending(_)) if change.reason != :forgotten =>
+        logging.warn("hold-down restarted", fields)
       (_, :missing | :revoked(_)) => logging.warn("key changed state", fields)
       else => logging.info("key changed state", fields)
     }
