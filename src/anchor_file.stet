@@ -39,6 +39,8 @@ pub fn render(zone: Zone, tracker: Tracker) -> Text? {
   "{mark}. Edits will be lost.\n{states(tracker)}{records(zone, trusted)}"
 }
 
+pub fn has_comment(contents: [u8], tag: u16) -> Bool { contents.contains("\n; key {tag}: ") }
+
 fn trusted_keys(tracker: Tracker) -> List<Dnskey> {
   claim every key in result {
     tracker.state_of(key.id).is_trusted() and not key.flags.is_revoked

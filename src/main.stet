@@ -6,6 +6,7 @@ import io
 import ./adoption
 import ./anchor_file { Zone }
 import ./daemon
+import ./forgetting
 import ./inbox
 import ./rollover { Period, Policy }
 import ./store { Store }
@@ -20,7 +21,8 @@ data Options {
   hold_down: Period = 720h,  // how long a new key waits
   zone: Zone = ".",          // the zone whose keys these are
   adopt: Bool,               // trust the keys in the anchor file at once, and exit
-}
+  forget: u16?,              // take the key with this tag off the books, and exit
+} where not adopt or forget is none, "--forget can't be given with --adopt"
 
 Options is cli.Cli {
   observations as "--observations FOLDER"
@@ -29,6 +31,7 @@ Options is cli.Cli {
   query_interval as "--query-interval DURATION"
   hold_down as "--hold-down DURATION"
   zone as "--zone NAME"
+  forget as "--forget TAG"
 }
 
 // Only `Store.commit` writes the anchor file or the state.
@@ -41,8 +44,8 @@ claim never uses files except [
   io.Folder.open_to_edit,
 ]
 
-// The claims of these two cover every save and every deletion, since nothing else makes one.
-claim never uses Store.commit except [daemon.run, adoption.run]
+// The claims of these three cover every save and every deletion, since nothing else makes one.
+claim never uses Store.commit except [daemon.run, adoption.run, forgetting.run]
 claim never uses inbox.clear except [daemon.run]
 
 // It runs once, under the lock, with the zone and the periods that the operator gave.
@@ -101,6 +104,8 @@ fn run(options: Options) -> u8 {
   store.check_anchor_path()
   if options.adopt {
     adoption.run(inbox_path, store)
+  } else if options.forget is some(tag) {
+    forgetting.run(inbox_path, store, tag)
   } else {
     daemon.run(inbox_path, store, policy)
   }

@@ -977,6 +977,128 @@ test "whatever fails, adopting is all or nothing, and the state comes first" wit
   })
 }
 
+const key_d = "257 15 AgEAAQEBAQEBAQEBAQEBAQEBAQEBAQEBAQEBAQEBAQE="  // Its tag is A's, 5152.
+
+fn forget(tag: Int) -> CommandResult { run_command("{daily_arguments} --forget {tag}") }
+
+fn mentions(tag: Int) -> Bool { anchor_text().contains("; key {tag}") }
+
+// Returns the log.
+fn expect_forgotten(tag: Int) -> Text {
+  result = forget(tag)
+  expect result.exit_code == 0 and result.stdout == "key {tag}: forgotten\n" and not mentions(tag)
+  result.stderr
+}
+
+fn expect_not_forgotten(words: Str, exit_code: Int, reason: Str) {
+  files = (read_file("state/state.json"), read_file("anchors"), io.list("in"))
+  result = run_command("{daily_arguments} --forget {words}")
+  expect result.exit_code == exit_code and result.stdout.is_empty()
+  expect result.stderr.contains(reason) and not result.stderr.contains("key changed state")
+  expect (read_file("state/state.json"), read_file("anchors"), io.list("in")) == files
+}
+
+fn adopt_keys(keys: [Str]) {
+  write_records(keys)
+  expect adopt().exit_code == 0 and anchors().size == keys.size
+}
+
+test "a forgotten key leaves the anchor file, and stays out of it" with scenarios {
+  on_machine(() => {
+    adopt_keys([key_a, key_b])
+    expect expect_forgotten(9264).contains(
+      `key changed state key=9264 from="valid" to="start" reason="the operator forgot it"`
+    )
+    expect anchors() == [key_a] and has_comment("key 5152: valid (adopted)")
+    expect_not_forgotten("9264", 1, "holddown: can't forget key 9264: no key has that tag\n")
+
+    _ = start_daily()
+    for number in 0..=3 { observe_day(number, [key_a]) }
+    expect anchors() == [key_a] and not mentions(9264)
+  })
+}
+
+test "a forgotten key that's still published is followed afresh" with scenarios {
+  on_machine(() => {
+    adopt_keys([key_a, key_b])
+    process = start_daily()
+    for number in 0..=2 { observe_day(number, [key_a, key_b]) }
+    stop(process)
+    _ = expect_forgotten(9264)
+
+    _ = start_daily()
+    for number in 3..=4 {
+      observe_day(number, [key_a, key_b])
+      expect anchors() == [key_a] and has_comment("key 9264: add_pending since {day(3)}")
+    }
+
+    observe_day(5, [key_a, key_b])
+    expect anchors() == [key_a, key_b] and has_comment("key 9264: valid")
+  })
+}
+
+test "a missing key is forgotten, and another goes on waiting" with scenarios {
+  on_machine(() => {
+    io.remove("anchors")
+    process = start_daily()
+    for number in 0..=2 { observe_day(number, [key_a, key_b]) }
+    observe_day(3, [key_a, key_c])
+    stop(process)
+    expect has_comment("key 9264: missing")
+    _ = expect_forgotten(9264)
+    expect anchors() == [key_a] and has_comment("key 13376: add_pending since {day(3)}")
+
+    _ = start_daily()
+    for number in 4..=5 { observe_day(number, [key_a, key_c]) }
+    expect anchors() == [key_a, key_c]
+  })
+}
+
+test "a waiting key is forgotten, and a waiting file begins its new hold-down" with scenarios {
+  on_machine(() => {
+    io.remove("anchors")
+    process = start_daily()
+    for number in 0..=2 { observe_day(number, [key_a]) }
+    for number in 3..=4 { observe_day(number, [key_a, key_c]) }
+    stop(process)
+    observe_day(5, [key_a, key_c])
+    expect expect_forgotten(13376).contains(`key changed state key=13376 from="add_pending"`)
+    expect read_file("in/day5.keys") is not none
+
+    expect not start_daily().stderr().contains("late observation")
+    expect has_comment("key 13376: add_pending since {day(5)}")
+    observe_day(6, [key_a, key_c])
+    expect anchors() == [key_a]
+    observe_day(7, [key_a, key_c])
+    expect anchors() == [key_a, key_c]
+  })
+}
+
+test "a forgotten key can be adopted anew" with scenarios {
+  on_machine(() => {
+    adopt_keys([key_a, key_b])
+    _ = expect_forgotten(9264)
+    add_line(record(key_b))
+    expect_adoption(["key 5152: trusted already", "key 9264: adopted"])
+  })
+}
+
+test "a shared or unknown tag, a wrong command line or a running copy stops forgetting"
+    with scenarios {
+  on_machine(() => {
+    adopt_keys([key_a, key_b, key_d])
+    expect_not_forgotten("5152", 1, "two keys have that tag")
+    for tag in ["0", "1", "65535"] { expect_not_forgotten(tag, 1, "no key has that tag") }
+    for words in ["x", "65536", "-1", "9264.0", "9264 --adopt"] {
+      expect_not_forgotten(words, 2, "--forget")
+    }
+
+    _ = start_daily()
+    expect_not_forgotten("9264", 1, "another holddown is using state")
+    expect anchors() == [key_a, key_b, key_d]
+  })
+}
+
 const silence_alarm = "error: ALARM: observations have stopped"
 
 fn start_hourly() -> HostProcess { start_command("{paths} --query-interval 1h --hold-down 2s") }
