@@ -25,6 +25,7 @@ pub fn run(inbox_path: Path, store: Store, tag: u16) {
 
     // An earlier run may have been stopped between saving the state and replacing the anchor file.
     if refusal == :unknown_tag and anchor_file.has_comment(anchors, tag) {
+      io.sync_parent(store.state_path)  // Or a power cut could still undo that save.
       message.add(". The anchor file still shows it, until a normal start rewrites that file")
     }
 

@@ -42,6 +42,7 @@ claim never uses files except [
   inbox.clear,
   lock_state,
   io.Folder.open_to_edit,
+  io.sync_parent,
 ]
 
 // The claims of these three cover every save and every deletion, since nothing else makes one.

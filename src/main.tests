@@ -905,7 +905,7 @@ test "without --adopt, nothing is adopted" with scenarios {
   })
 }
 
-test "whatever stops a start stops an adoption in the same way" with scenarios {
+test "whatever stops a start stops adopting and forgetting in the same way" with scenarios {
   on_machine(() => {
     stop(start_on_day_3())
     add_line(record(key_c))
@@ -922,7 +922,7 @@ test "whatever stops a start stops an adoption in the same way" with scenarios {
     }
 
     files = (read_file("state/state.json"), read_file("anchors"))
-    refusal = run_command("{options} --adopt")
+    refusal = run_command("{options} {each("--adopt", "--forget 9264")}")
     expect refusal.exit_code != 0 and refusal == run_command(options)
     expect (read_file("state/state.json"), read_file("anchors")) == files
   })
@@ -1099,6 +1099,138 @@ test "a shared or unknown tag, a wrong command line or a running copy stops forg
   })
 }
 
+test "a revoked key that's forgotten loses its comment, and is never trusted again" with scenarios {
+  on_machine(() => {
+    adopt_keys([key_a, key_b])
+    process = start_daily()
+    observe_day(0, [key_a_revoked, key_b])
+    observe_day(each(1, 2), [key_b])  // On day 2, it's removed.
+    stop(process)
+    expect expect_forgotten(5152).contains("it can never be trusted again")
+    expect_not_forgotten("5152", 1, "no key has that tag")
+
+    add_line(record(key_a))
+    expect_adoption(["key 9264: trusted already", "key 5152: revoked"])
+    _ = start_daily()
+    observe_day(3, [key_b])
+    expect not mentions(5152)
+    for number in 4..=8 { observe_day(number, [key_a, key_b]) }
+    expect anchors() == [key_b] and has_comment("key 5152: removed")
+  })
+}
+
+test "a forgotten key's waiting revocation still counts" with scenarios {
+  on_machine(() => {
+    adopt_keys([key_a, key_b])
+    observe_day(0, [key_a_revoked, key_b])
+    _ = expect_forgotten(5152)
+    if each(false, true) {
+      add_line(record(key_a))
+      expect_adoption(["key 9264: trusted already", "key 5152: revoked"])
+    }
+
+    _ = start_daily()
+    for number in 1..=4 { observe_day(number, [key_a, key_b]) }
+    expect anchors() == [key_b] and has_comment("key 5152: revoked")
+  })
+}
+
+test "nothing is forgotten if no key would be trusted" with scenarios {
+  on_machine(() => {
+    expect_not_forgotten("5152", 1, "no key has that tag")
+    stop(start_on_day_3())
+    expect_not_forgotten("5152", 1, "no key would be trusted")
+    observe_day(4, [key_a_revoked, key_c])
+    stop(start_daily())
+    for tag in ["5152", "13376"] { expect_not_forgotten(tag, 1, "no key would be trusted") }
+  })
+}
+
+test "forgetting restarts no other wait, touches no waiting file, and doesn't end a silence"
+    with scenarios {
+  on_machine(() => {
+    stop(start_on_day_3())
+    add_line(record(key_c))
+    expect adopt().exit_code == 0
+    write_file("in/other.keys", each("", "nonsense\nend", key_set(day(4), [key_a_revoked])))
+    waiting = io.list("in")
+    _ = expect_forgotten(13376)
+    expect anchors() == [key_a] and has_comment("key 9264: add_pending since {day(2)}")
+    expect io.list("in") == waiting
+
+    io.remove("in/other.keys")
+    expect start_daily().stderr().contains("{silence_alarm} latest_observation={day(3)}")
+  })
+}
+
+test "a missing anchor file is written again, and one that can't be read stops forgetting"
+    with scenarios {
+  on_machine(() => {
+    stop(start_on_day_3())
+    file_details.chmod("anchors", 0o200)
+    expect_not_forgotten("9264", 1, "denied")
+    io.remove("anchors")
+    _ = expect_forgotten(9264)
+    expect anchors() == [key_a]
+  })
+}
+
+test "of two keys that are forgotten at once, one stays trusted" with scenarios {
+  on_machine(() => {
+    adopt_keys([key_a, key_b])
+    rival = each(daily_arguments, "{daily_arguments} --adopt", "{daily_arguments} --forget 5152")
+    operation = each(1..=80)
+    (first, second) = sim.pause_at_file_operation(
+      operation,
+      1m,
+      () => forget(9264),
+      _ => {
+        process = start_command(rival)
+        wait(1s)
+        stop(process)
+        process.stdout()
+      },
+    )
+
+    // The last choice is past the end, so no operation is left out.
+    if operation == 80 { expect second is none }
+    is_beaten = second == "key 5152: forgotten\n"
+    expect first.exit_code == if is_beaten { 1 } else { 0 }
+    expect anchors() == [if is_beaten { key_b } else { key_a }]
+    left = anchor_text()
+    _ = start_daily()
+    expect anchor_text() == left
+  })
+}
+
+test "whatever fails, forgetting is all or nothing, and the state comes first" with scenarios {
+  on_machine(() => {
+    stop(start_on_day_3())
+    add_line(record(key_c))
+    expect adopt().exit_code == 0
+    io.sync("in")  // Or a power cut would bring back the files that the daemon deleted.
+    (old_state, old_anchors) = (read_file("state/state.json"), anchor_text())
+    result = simulate(() => forget(13376))
+    (left_state, left_anchors) = (read_file("state/state.json"), anchor_text())
+
+    // If it wasn't saved it can be done again, and otherwise a normal start finishes it.
+    if left_state == old_state {
+      expect left_anchors == old_anchors
+      _ = expect_forgotten(13376)
+    } else {
+      if left_anchors == old_anchors { expect_not_forgotten("13376", 1, "until a normal start") }
+      stop(start_daily())
+      expect read_file("state/state.json") == left_state
+    }
+
+    others = old_anchors.lines().filter(line => not line.contains("; key 13376"))
+    expect anchor_text().lines() == others
+    is_written = left_anchors == anchor_text()
+    expect is_written or left_anchors == old_anchors
+    if result.exit_code == 0 or not result.stdout.is_empty() { expect is_written }
+  })
+}
+
 const silence_alarm = "error: ALARM: observations have stopped"
 
 fn start_hourly() -> HostProcess { start_command("{paths} --query-interval 1h --hold-down 2s") }
@@ -1210,6 +1342,7 @@ type Action =
   | observe_late(minutes_ago: u8, first: Roll, second: Roll)
   | observe_ahead(extra_hours: u16, first: Roll, second: Roll)
   | adopt(first: Roll, second: Roll)
+  | forget(is_first: Bool)
   | drop_bad_file
   | miss_a_query
   | restart
@@ -1224,10 +1357,12 @@ data ModelKey {
   has_waited: Bool = false,
   is_adopted: Bool = false,
   is_revoked: Bool = false,
+  is_forgotten: Bool = false,  // since it was revoked
 }
 
 // Returns the key's line in the observation, which may be blank.
 fn ModelKey.see(edit self, roll: Roll, seen: Moment, is_late: Bool) -> Text {
+  if roll < 9 and not is_late { @is_forgotten = false }
   if roll == 7 {
     @is_revoked = true
     return "385 8 {@bytes}"
@@ -1248,6 +1383,10 @@ fn ModelKey.see(edit self, roll: Roll, seen: Moment, is_late: Bool) -> Text {
 }
 
 fn ModelKey.is_trusted(self) -> Bool { (@has_waited or @is_adopted) and not @is_revoked }
+
+fn ModelKey.has_comment(self) -> Bool {
+  if @is_revoked { not @is_forgotten } else { @is_trusted() or not @streak.is_empty() }
+}
 
 // Adds the key's record to the anchor file, or not, and returns what adopting should print for it.
 fn ModelKey.adopt(edit self, roll: Roll, is_in_file: Bool) -> Text? {
@@ -1314,11 +1453,25 @@ fn Model.adopt(edit self, rolls: [Roll]) {
   @check_anchors()
 }
 
+fn Model.forget(edit self, at: Int) {
+  result = run_command("{arguments} --forget {1034 + at}")
+  if @keys[at].has_comment() and @keys[1 - at].is_trusted() {
+    expect result.exit_code == 0 and result.stdout == "key {1034 + at}: forgotten\n"
+    ModelKey { bytes, is_revoked, .. } = @keys[at]
+    @keys[at] = ModelKey { bytes, is_revoked, is_forgotten: is_revoked }
+  } else {
+    expect result.exit_code == 1 and result.stdout.is_empty()
+  }
+
+  @check_anchors()
+}
+
 fn Model.check_anchors(edit self) {
   trusted = @keys.filter(key => key.is_trusted())
   if not trusted.is_empty() {
     @anchors = trusted.map(key => "257 8 {key.bytes}")
     expect anchor_text().count("(adopted)") == trusted.count(key => key.is_adopted)
+    for at, key in @keys { expect mentions(1034 + at) == key.has_comment() }
   }
 
   expect anchors().sorted() == @anchors
@@ -1344,6 +1497,11 @@ test "the anchor file agrees with a plain model, whatever happens" (actions: Act
         :adopt(first, second) => {
           stop(process)
           model.adopt([first, second])
+          process = start()
+        }
+        :forget(is_first) => {
+          stop(process)
+          model.forget(if is_first { 0 } else { 1 })
           process = start()
         }
         :drop_bad_file => {
