@@ -112,3 +112,4 @@
   in one of them, of that key or another, takes effect at the next start or adoption.
 - A revoked key that's forgotten has no tag for `--forget` to match. Its comment comes back if an
   observation that isn't late lists it.
+- A run forgets one key. As with any option, if `--forget` is given twice, the last counts.

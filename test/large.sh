@@ -45,3 +45,16 @@ sed 's/^257 8/. IN DNSKEY 257 3 10/' keys >> anchors
 test "$(grep -c ': revoked' outcomes)" = 95000
 test "$(grep -c ': adopted' outcomes)" = 95000
 test "$(grep -c DNSKEY anchors)" = 95001
+
+# So many keys share every tag. So this starts afresh with the trusted ones, of which just one has
+# the tag 1034, and forgets that.
+{ grep DNSKEY anchors | grep -v '; key 1034$'; echo '. IN DNSKEY 257 3 8 AAE='; } > records
+mv records anchors
+rm -r state
+"$PROGRAM" --observations in --state state --anchors anchors --query-interval 24h --adopt \
+  > outcomes 2>> log
+grep -Ev '; key 1034(:|$)' anchors > expected
+"$PROGRAM" --observations in --state state --anchors anchors --query-interval 24h --forget 1034 \
+  > outcomes 2>> log
+test "$(cat outcomes)" = 'key 1034: forgotten'
+cmp anchors expected

@@ -26,6 +26,11 @@ adopt() {
   "$PROGRAM" --observations in --state state --anchors anchors --query-interval 25h --adopt 2>> log
 }
 
+forget() {
+  "$PROGRAM" --observations in --state state --anchors anchors --query-interval 25h --forget "$1" \
+    2>> log
+}
+
 # observation DAY KEY...: prints an observation from that many days into 2020.
 observation() {
   echo "seen $(date -u -d "2020-01-01 + $1 days" +%FT%TZ)"
@@ -121,3 +126,15 @@ test $status = 1
 adopt > outcomes
 printf 'key 35217: revoked\nkey 5152: adopted\n' | cmp - outcomes
 test "$(trusted)" = 5152
+
+# The only trusted key can't be forgotten.
+cp anchors before
+status=0
+forget 5152 || status=$?
+test $status = 1
+cmp anchors before
+
+# The revoked keys can, and that leaves nothing about them.
+{ forget 3613; forget 35217; } > outcomes
+printf 'key 3613: forgotten\nkey 35217: forgotten\n' | cmp - outcomes
+test "$(grep '^; key' anchors)" = '; key 5152: valid (adopted)'
