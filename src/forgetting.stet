@@ -2,6 +2,7 @@
 import error
 import io
 import ./anchor_file
+import ./dnskey { KeyId }
 import ./inbox
 import ./store { Store }
 import ./tracker { Change, Tracker }
@@ -14,6 +15,27 @@ table Refusal  | message: LogLine {
 }
 
 pub fn run(inbox_path: Path, store: Store, tag: u16) {
+  // Its only write is one commit, so it's all or nothing, and no waiting file is touched.
+  claim never uses files except [files.read, io.sync_parent, Store.commit]
+  claim Store.commit.calls.size <= 1 and apply.calls.size <= 1
+  claim if succeeds { Store.commit returned _ }
+  claim before Console.print { Store.commit returned _ }
+
+  // What's saved is the state that was loaded, with that key forgotten, and it has a trusted key.
+  claim never uses Store.load except [Store.resume]
+  claim never uses Tracker.forget except [apply]
+  claim before Store.load(source) { identical(source, store) }
+  claim before apply(tracker, named) {
+    named == tag and last Store.load returned saved and identical(tracker, saved else Tracker.new())
+  }
+
+  claim before Store.commit(target, tracker) {
+    identical(target, store)
+      and last apply(updated) returned _
+      and identical(updated, tracker)
+      and any _, entry in tracker.keys { entry.state.is_trusted() }
+  }
+
   // These would stop a normal start. The anchor file is read now, while nothing has changed.
   _watch = inbox.watch(inbox_path)
   _folder = io.Folder.open_to_read(inbox_path)
@@ -38,12 +60,34 @@ pub fn run(inbox_path: Path, store: Store, tag: u16) {
 }
 
 fn apply(edit tracker: Tracker, tag: u16) -> Change {
-  named = tracker.keys.filter_map((id, entry) => {
-    if entry.is_shown() and entry.key(id).tag() == tag { id } else { none }
-  })
+  // It succeeds exactly if one key has the tag, and another is trusted.
+  claim succeeds == any id, _ in (old tracker).keys {
+    has_tag(old tracker, id, tag)
+      and (every other, _ in (old tracker).keys {
+        other == id or not has_tag(old tracker, other, tag)
+      })
+      and any other, entry in (old tracker).keys { other != id and entry.state.is_trusted() }
+  }
 
-  id = named.first() else fail Refusal.unknown_tag
-  if named.size > 1 { fail Refusal.shared_tag }
+  // That's one event in that key's history, and every other key stays just as it was.
+  claim tracker.latest == old tracker.latest
+  claim every id: KeyId {
+    if succeeds and has_tag(old tracker, id, tag) {
+      tracker.standing(id) == (old tracker).standing(id).after_one(:forgotten)
+    } else {
+      tracker.keys.get(id) == (old tracker).keys.get(id)
+    }
+  }
+
+  // These are the harms. The tag isn't still in use, no key gains trust, and no revocation is lost.
+  claim every id: KeyId {
+    spec was = (old tracker).state_of(id)
+    not (succeeds and has_tag(tracker, id, tag))
+      and (was.is_trusted() or not tracker.state_of(id).is_trusted())
+      and tracker.state_of(id).is_retired() == was.is_retired()
+  }
+
+  id = find_key(tracker, tag)
 
   // Otherwise the old anchor file would stay, and the resolver would go on trusting what it lists.
   if not tracker.keys.any((other, entry) => other != id and entry.state.is_trusted()) {
@@ -51,4 +95,35 @@ fn apply(edit tracker: Tracker, tag: u16) -> Change {
   }
 
   tracker.forget(id)
+}
+
+fn find_key(tracker: Tracker, tag: u16) -> KeyId {
+  claim if succeeds {
+    every id: KeyId { has_tag(tracker, id, tag) == (id == result) }
+  }
+
+  claim if fails {
+    every id, _ in tracker.keys {
+      if has_tag(tracker, id, tag) {
+        any other, _ in tracker.keys { other != id and has_tag(tracker, other, tag) }
+      }
+    }
+  }
+
+  var found: KeyId? = none
+  for id, entry in tracker.keys {
+    invariant every other: KeyId {
+      (found == other) == (has_tag(tracker, other, tag) and not _rest.has(other))
+    }
+
+    if not entry.is_shown() or entry.key(id).tag() != tag { continue }
+    if found is not none { fail Refusal.shared_tag }
+    found = id
+  }
+
+  found else fail Refusal.unknown_tag
+}
+
+spec fn has_tag(tracker: Tracker, id: KeyId, tag: u16) -> Bool {
+  tracker.keys.get(id) is some(entry) and entry.is_shown() and entry.key(id).tag() == tag
 }

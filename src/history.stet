@@ -53,12 +53,28 @@ pub spec fn outcome(history: [Event]) -> Standing {
 
 pub proof fn trust_takes_a_full_hold_down(history: [Event]) {
   claim if outcome(history).state.is_trusted() and not history.has(:adopted) {
-    any count in 0..=history.size { ends_with_hold_down(history[..count]) }
+    any count in 0..=history.size { ends_with_hold_down(history[..count], 0) }
   }
 
   if not history.is_empty() {
     earlier = history[..history.size - 1]
     trust_takes_a_full_hold_down(earlier)
+    if outcome(earlier).state is :add_pending(since) and outcome(history).state.is_trusted() {
+      waits_are_unbroken(earlier, since)
+    }
+  }
+}
+
+// Nothing from before a key was forgotten counts toward its trust, not even an adoption.
+pub proof fn forgetting_starts_afresh(history: [Event], at: Int) {
+  require history.get(at) == :forgotten
+  claim if outcome(history).state.is_trusted() and not history[at..].has(:adopted) {
+    any count in at..=history.size { ends_with_hold_down(history[..count], at) }
+  }
+
+  if at < history.size - 1 {
+    earlier = history[..history.size - 1]
+    forgetting_starts_afresh(earlier, at)
     if outcome(earlier).state is :add_pending(since) and outcome(history).state.is_trusted() {
       waits_are_unbroken(earlier, since)
     }
@@ -125,9 +141,11 @@ spec fn is_steady(run: [Report]) -> Bool {
     }
 }
 
-spec fn ends_with_hold_down(history: [Event]) -> Bool {
+// The hold-down begins at position `from` or later.
+spec fn ends_with_hold_down(history: [Event], from: Int) -> Bool {
   history.last() is some(:observed(last)) and any start in 0..history.size {
-    history[start] is :observed(first)
+    start >= from
+      and history[start] is :observed(first)
       and last.seen - first.seen >= last.policy.hold_down
       and last.sighting == :present
       and is_newest(history, start, first.seen)

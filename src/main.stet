@@ -53,6 +53,7 @@ claim never uses inbox.clear except [daemon.run]
 claim before daemon.run(_, store, policy) {
   daemon.run never called and lock_state returned _ and any cli.read<Options> returned options {
     not options.adopt
+      and options.forget is none
       and store.zone == options.zone
       and policy.hold_down == options.hold_down
       and policy.query_interval == options.query_interval
@@ -66,6 +67,15 @@ claim before adoption.run(_, store) {
   adoption.run never called
     and lock_state returned _
     and any cli.read<Options> returned options { options.adopt and store.zone == options.zone }
+}
+
+// Likewise, a key is forgotten only if the operator named its tag.
+claim never uses Tracker.forget except [forgetting.run]
+
+claim before forgetting.run(_, store, tag) {
+  forgetting.run never called and lock_state returned _ and any cli.read<Options> returned options {
+    options.forget == tag and store.zone == options.zone
+  }
 }
 
 // The system releases the lock however this process ends, so it's never left stale.

@@ -67,7 +67,12 @@ pub fn Entry.key(self, id: KeyId) -> Dnskey {
 }
 
 // Whether the key has a comment in the anchor file, and so a tag that the operator can name it by.
-pub fn Entry.is_shown(self) -> Bool { not (@is_forgotten and @state.is_retired()) }
+pub fn Entry.is_shown(self) -> Bool {
+  // No key that's trusted or waiting is ever out of the operator's sight.
+  claim result or @state is :revoked(_) | :removed
+
+  not (@is_forgotten and @state.is_retired())
+}
 
 // `waiting` are the observations that are no newer, and are yet to be applied. A key that one of
 // them lacks can't gain trust.
