@@ -20,7 +20,7 @@
 6. A restart or a crash loses no observation, and every hold-down resumes where it left off.
 7. A key's tag is the standard checksum, and its revoke bit is read apart from its other flags.
 8. No key is trusted ahead of a waiting observation that's dated within its hold-down and lacks it.
-   An adopted key has no hold-down.
+   That covers any that arrived before the one that gives the trust. An adopted key has no hold-down.
 9. A silence longer than the query interval always raises an alarm.
 10. Only `--adopt` adopts a key. It gives trust only to keys that the anchor file already lists, and
     never to one that's revoked, or that a waiting observation would revoke.
@@ -50,6 +50,11 @@
   stays in the state forever.
 - The files that are waiting are applied in order of time and then of name, and the anchor file is
   then written once. It's also put right at startup, and isn't touched if it's already right.
+- Files that arrive whole and oldest first give the same answer as if they'd been waiting at the start,
+  however fast they come. But the anchor file may be written along the way, and a file that comes
+  after another of the same time has been applied is late.
+- A file that arrives while the folder is being read holds up those that are no older, but only until
+  the folder is read again, which is at once. So no stream of whole files holds up a revocation.
 - If any of the waiting files of one time lacks a key, that key's wait restarts, whatever their names.
   All but the first of them are late.
 - An observation that's no newer than the newest one applied is late. It can revoke a key, or restart
@@ -64,7 +69,8 @@
   rejected file.
 - While a file is still unfinished, an observation can't end a key's hold-down unless that file
   already lists the key, or has a later date. The key goes on waiting until the next observation.
-  So a file that's forever being rewritten may keep a new key waiting.
+  So a file that's forever being rewritten may keep a new key waiting. A file that has just arrived
+  out of order holds a key back in the same way.
 - A rejected file restarts every wait, since it may have lacked the key, and the files that were
   waiting with it count toward none.
 - If a rejected file's only fault is its date, its revocations count, and are saved before it's moved.
@@ -81,8 +87,9 @@
 - Silence is counted from the newest observation's own time, or from the start if there's none. Late
   and rejected files don't end it, and nor does a newer observation that's itself too old.
 - Its alarm changes no key and no file. It comes once the waiting files are dealt with, so there's
-  none for a silence that ended while the program was stopped. An unfinished file puts it off by
-  little over a minute at most. It repeats once each query interval, and after a restart.
+  none for a silence that ended while the program was stopped. Files that are unfinished or still
+  arriving put it off by little over a minute at most. It repeats once each query interval, and after
+  a restart.
 - A clock that's set back doesn't hide a silence: the alarm also comes once this run has gone a query
   interval without a new observation, plus up to five minutes if the newest was dated ahead.
 - The program won't start on a damaged state, another zone's state, a state folder that's in use, or

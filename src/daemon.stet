@@ -79,11 +79,11 @@ pub fn run(inbox_path: Path, store: Store, policy: Policy) {
     limit <= 10s and after inbox.read_batch returned _ { Silence.check returned _ }
   }
 
-  claim before Silence.check(_, latest, has_unfinished, now) {
+  claim before Silence.check(_, latest, has_unsettled, now) {
     last Store.commit(_, saved) returned _
       and latest == saved.latest
       and last inbox.read_batch returned batch
-      and has_unfinished == (batch.unfinished.size > 0)
+      and has_unsettled == (batch.unsettled.size > 0)
       and last read_clocks returned time
       and time == now
   }
@@ -113,7 +113,7 @@ pub fn run(inbox_path: Path, store: Store, policy: Policy) {
     }
 
     is_first_round = false
-    silence.check(tracker.latest, not batch.unfinished.is_empty(), listed_at)
+    silence.check(tracker.latest, not batch.unsettled.is_empty(), listed_at)
     wait_for_change(edit watch, min(recheck_interval, silence.time_to_alarm(listed_at)))
     if tasks.is_canceled() { return }
   }

@@ -29,7 +29,8 @@ pub data Rejected {
 pub data Batch {
   accepted: List<Accepted> = [],  // in the order in which they were seen
   rejected: List<Rejected> = [],
-  unfinished: List<Observation> = [],  // what each unfinished file says so far
+  // What the files say so far that are unfinished, or that arrived while the batch was being read.
+  unsettled: List<Observation> = [],
 }
 
 pub fn Batch.is_empty(self) -> Bool {
@@ -42,6 +43,9 @@ pub fn Batch.is_empty(self) -> Bool {
 // When the files of each time were first held back. A modified time can't tell that, since a move
 // keeps it. Files of one time share a wait, so that none of them gets ahead of the others.
 pub type HeldSince = Map<Moment, MonotonicTime>
+
+// What the whole files may have to wait for.
+type Obstacle = unfinished_file | arrivals(oldest: Moment) | nothing
 
 type Verdict =
   | accepted(Observation)
@@ -59,60 +63,79 @@ pub fn watch(path: Path) -> file_watch.TreeWatch {
   file_watch.watch_tree(path, ["/{rejected_folder}"])
 }
 
-// Reads the observations in the folder, and changes no file.
+// Reads the observations in the folder, and changes no file. A listing can miss a file that arrives
+// meanwhile, and yet find a later one. So once the files have been read, a second listing finds all
+// that arrived before any of them.
 pub fn read_batch(folder: io.Folder, edit held: HeldSince, now: MonotonicTime) -> Batch {
+  claim never uses files except [files.read]
+  claim if succeeds { is_in_order(result.accepted) }
+
+  // The batch is what `settle` makes of the folder's files, and of all that have changed since.
+  claim never uses examine except [examine_all]
+  claim before examine_all(_, entries) {
+    if examine_all called {
+      after examine_all returned _ { io.Folder.list(_, "") returned _ }
+        and last io.Folder.list returned listed
+        and last examine_all(_, earlier) returned _
+        and every entry in listed { earlier.has(entry) or entries.has(entry) }
+    } else {
+      last io.Folder.list(_, "") returned listed and identical(entries, listed)
+    }
+  }
+
+  claim examine_all.calls.size <= 2 and settle.calls.size <= 1
+  claim before settle(found, arrivals, since, time) {
+    examine_all.calls.size == 2
+      and examine_all.calls[0].result == found
+      and last examine_all returned second
+      and identical(arrivals, second)
+      and identical(since, old held)
+      and time == now
+  }
+
+  claim if succeeds { last settle returned batch and identical(result, batch) }
+
+  entries = folder.list()
+  found = examine_all(folder, entries)
+  known = Map.of(entries, entry => (entry.name, entry.stat))
+  arrivals = examine_all(folder, folder.list().filter(entry => known.get(entry.name) != entry.stat))
+  settle(found, arrivals, edit held, now)
+}
+
+// Holds nothing back.
+fn examine_all(folder: io.Folder, entries: [io.Entry]) -> Batch {
   claim never uses files except [files.read]
   claim if succeeds { is_in_order(result.accepted) }
 
   // It examines the *.keys files, and nothing else.
   claim before examine(_, file) { is_observation(file.name) }
-  claim if succeeds { io.Folder.list(_, "") returned _ }
   claim if succeeds {
-    after io.Folder.list returned entries {
-      every entry in entries {
-        if is_observation(entry.name) and entry.stat.kind != :folder {
-          examine(_, File { name: entry.name, stat: entry.stat }) returned _
-        }
+    every entry in entries {
+      if is_observation(entry.name) and entry.stat.kind != :folder {
+        examine(_, File { name: entry.name, stat: entry.stat }) returned _
       }
     }
   }
 
-  // Each observation is what `examine` made of its file. One is left out only if some file is
-  // unfinished, it hasn't waited a minute, and it's newer than the rest.
+  // Each observation is what `examine` made of its file.
   claim if succeeds {
     every each in result.accepted { examine(_, each.file) returned :accepted(each.observation) }
   }
 
+  // Every file that's still there is reported.
   claim if succeeds {
     every examine(_, file) returned verdict {
-      if verdict is :accepted(observation)
-          and not result.accepted.has(Accepted { file, observation }) {
-        result.unfinished.size > 0
-          and not has_waited(old held, observation.seen, now)
-          and every each in result.accepted { each.observation.seen < observation.seen }
-      }
-    }
-  }
-
-  // Every other file that's still there is reported.
-  claim if succeeds {
-    every examine(_, _) returned verdict {
       match verdict {
+        :accepted(observation) => result.accepted.has(Accepted { file, observation })
         :ahead(observation) => any each in result.rejected { each.keys == observation.keys }
         :rejected(_) => result.rejected.size > 0
-        :unfinished(so_far) => result.unfinished.has(so_far)
-        :accepted(_) | :gone => true
+        :unfinished(so_far) => result.unsettled.has(so_far)
+        :gone => true
       }
     }
   }
 
-  // Whatever its modified time, a file gets past an unfinished one only once it or a newer one has
-  // waited, or beside a rejected file.
-  claim if succeeds and result.unfinished.size > 0 and result.rejected.is_empty() {
-    if result.accepted.last() is some(newest) { has_waited(old held, newest.observation.seen, now) }
-  }
-
-  // No file is rejected, and none is held back, except on `examine`'s word.
+  // No file is rejected, and none is unfinished, except on `examine`'s word.
   claim if succeeds {
     every each in result.rejected {
       (examine(_, each.file) returned :rejected(_) and each.keys.is_empty())
@@ -123,20 +146,11 @@ pub fn read_batch(folder: io.Folder, edit held: HeldSince, now: MonotonicTime) -
   }
 
   claim if succeeds {
-    every so_far in result.unfinished { examine returned :unfinished(so_far) }
+    every so_far in result.unsettled { examine returned :unfinished(so_far) }
   }
 
   var batch = Batch {}
-  entries = folder.list()
-  for at, entry in entries {
-    invariant after io.Folder.list returned _ {
-      every listed in entries[..at] {
-        if is_observation(listed.name) and listed.stat.kind != :folder {
-          examine(_, File { name: listed.name, stat: listed.stat }) returned _
-        }
-      }
-    }
-
+  for entry in entries {
     // The prover finds this by itself, but only after a long search.
     invariant every examine(_, file) returned verdict {
       if verdict is :accepted(observation) { batch.accepted.has(Accepted { file, observation }) }
@@ -149,7 +163,7 @@ pub fn read_batch(folder: io.Folder, edit held: HeldSince, now: MonotonicTime) -
       :ahead(Observation { seen, keys }) =>
         batch.rejected.push(Rejected { file, reason: "{seen} is in the future", keys })
       :rejected(reason) => batch.rejected.push(Rejected { file, reason })
-      :unfinished(so_far) => batch.unfinished.push(so_far)
+      :unfinished(so_far) => batch.unsettled.push(so_far)
       :gone => {}
     }
   }
@@ -160,15 +174,122 @@ pub fn read_batch(folder: io.Folder, edit held: HeldSince, now: MonotonicTime) -
   // This step shortens the search too.
   prove every each in unsorted { batch.accepted.has(each) }
 
-  // An unfinished file may lack a key whose hold-down a newer one would end, so the whole ones wait
-  // for as long as it has to finish. Beside a rejected file they needn't, since they can't end one.
-  if not batch.unfinished.is_empty() and batch.rejected.is_empty() {
-    hold_back(edit batch.accepted, edit held, now)
-  } else {
-    held.clear()
+  batch
+}
+
+// Decides which files to apply now. `arrivals` came while those that were `found` were being read,
+// and may themselves have come after files that are still unknown, so they give no trust yet.
+fn settle(found: Batch, arrivals: Batch, edit held: HeldSince, now: MonotonicTime) -> Batch {
+  proved require is_in_order(found.accepted) and is_in_order(arrivals.accepted)
+  spec is_writing = found.unsettled.size + arrivals.unsettled.size + arrivals.rejected.size > 0
+  claim is_in_order(result.accepted) and identical(result.rejected, found.rejected)
+
+  // An arrival is only applied beside a rejected file, and then none waits.
+  claim every each in result.accepted {
+    found.accepted.has(each) or (found.rejected.size > 0 and arrivals.accepted.has(each))
   }
 
+  claim if found.rejected.size > 0 {
+    every each in found.accepted + arrivals.accepted { result.accepted.has(each) }
+  }
+
+  // Otherwise the batch tells of every unfinished file and every arrival.
+  claim every so_far in found.unsettled + arrivals.unsettled { result.unsettled.has(so_far) }
+  claim if found.rejected.is_empty() {
+    (arrivals.rejected.is_empty() or result.unsettled.has(nothing_known))
+      and every each in arrivals.accepted { stands_for(result.unsettled, each.observation) }
+  }
+
+  // It tells of nothing else.
+  claim every so_far in result.unsettled {
+    found.unsettled.has(so_far)
+      or arrivals.unsettled.has(so_far)
+      or (so_far == nothing_known and arrivals.rejected.size > 0)
+      or any each in arrivals.accepted { each.observation == so_far }
+  }
+
+  // A file that's held back is newer than the rest. It waits a minute for an unfinished file, and
+  // one round for an arrival that's no newer.
+  claim every each in found.accepted {
+    spec seen = each.observation.seen
+    result.accepted.has(each)
+      or ((every other in result.accepted { other.observation.seen < seen })
+        and held.get(seen) == ((old held).get(seen) else now)
+        and if is_writing {
+          not has_waited(old held, seen, now)
+        } else {
+          not (old held).has(seen)
+            and any other in arrivals.accepted { other.observation.seen <= seen }
+        })
+  }
+
+  // Whatever its modified time, a file gets past either only once it or a newer one has waited.
+  claim if found.rejected.is_empty() and result.accepted.last() is some(newest) {
+    spec seen = newest.observation.seen
+    if is_writing {
+      has_waited(old held, seen, now)
+    } else {
+      (old held).has(seen) or every each in arrivals.accepted { seen < each.observation.seen }
+    }
+  }
+
+  var batch = Batch { ..found, unsettled: found.unsettled + arrivals.unsettled }
+
+  // A file that waited beside a rejected one would count toward a hold-down that spans it.
+  if not batch.rejected.is_empty() {
+    batch.accepted.extend(arrivals.accepted)
+    batch.accepted.sort_by(each => each.observation.seen)
+    held.clear()
+    return batch
+  }
+
+  // A bad arrival may lack any key, and is rejected in the next round.
+  if not arrivals.rejected.is_empty() { batch.unsettled.push(nothing_known) }
+  obstacle: Obstacle = if not batch.unsettled.is_empty() {
+    :unfinished_file
+  } else if arrivals.accepted.first() is some(oldest) {
+    :arrivals(oldest.observation.seen)
+  } else {
+    :nothing
+  }
+
+  hold_back(edit batch.accepted, obstacle, edit held, now)
+  batch.unsettled.extend(oldest_of_each_key_set(arrivals.accepted))
   batch
+}
+
+// The others would hold back no more, and each is compared with every file in the batch.
+fn oldest_of_each_key_set(files: [Accepted]) -> List<Observation> {
+  proved require is_in_order(files)
+  claim every each in files { stands_for(result, each.observation) }
+  claim every oldest in result {
+    any each in files { each.observation == oldest }
+  }
+
+  var key_sets = Set<List<Dnskey>>(), oldest = List<Observation>()
+  for at, each in files {
+    invariant every keys in key_sets {
+      any first in oldest { first.keys == keys }
+    }
+
+    invariant every first in oldest {
+      any file in files[..at] { file.observation == first }
+    }
+
+    invariant every file in files[..at] { stands_for(oldest, file.observation) }
+
+    if key_sets.has(each.observation.keys) { continue }
+    key_sets.add(each.observation.keys)
+    oldest.push(each.observation)
+  }
+
+  oldest
+}
+
+spec fn stands_for(unsettled: [Observation], observation: Observation) -> Bool {
+  any other in unsettled {
+    other.keys == observation.keys and other.seen <= observation.seen
+  }
 }
 
 // A record with the revoke bit for each key that the waiting files would revoke. Unlike a batch, it
@@ -221,24 +342,39 @@ spec fn Verdict.keys(self) -> [Dnskey] {
   if self is :accepted(observation) | :ahead(observation) { observation.keys } else { [] }
 }
 
-// Leaves just the files that have waited long enough, and any older ones.
-fn hold_back(edit files: List<Accepted>, edit held: HeldSince, now: MonotonicTime) {
+// Leaves just the files that are due, and any older ones.
+fn hold_back(
+  edit files: List<Accepted>,
+  obstacle: Obstacle,
+  edit held: HeldSince,
+  now: MonotonicTime,
+) {
   proved require is_in_order(files)
   claim is_in_order(files) and every each in files { (old files).has(each) }
-  claim if files.last() is some(newest) { has_waited(old held, newest.observation.seen, now) }
+  claim if files.last() is some(newest) { is_due(newest.observation.seen, obstacle, old held, now) }
 
   // A file that's held back is newer than the rest, and its wait never starts over.
   claim every file in old files {
     spec seen = file.observation.seen
     files.has(file)
-      or (not has_waited(old held, seen, now)
+      or (not is_due(seen, obstacle, old held, now)
         and held.get(seen) == ((old held).get(seen) else now)
         and every each in files { each.observation.seen < seen })
   }
 
-  last_due = files.find_last_where(each => has_waited(held, each.observation.seen, now))
+  last_due = files.find_last_where(each => is_due(each.observation.seen, obstacle, held, now))
   waiting = files.split_off(if last_due is some(at) { at + 1 } else { 0 })
   held = Map.of(waiting, each => (each.observation.seen, held.get(each.observation.seen) else now))
+}
+
+fn is_due(seen: Moment, obstacle: Obstacle, held: HeldSince, now: MonotonicTime) -> Bool {
+  match obstacle {
+    // It may lack a key whose hold-down a newer file would end, so it gets its time to finish.
+    :unfinished_file => has_waited(held, seen, now)
+    // If an earlier round found the file, this round has found all that arrived before it.
+    :arrivals(oldest) => seen < oldest or held.has(seen)
+    :nothing => true
+  }
 }
 
 fn has_waited(held: HeldSince, seen: Moment, now: MonotonicTime) -> Bool {

@@ -45,7 +45,7 @@ test "other names and folders are left alone" {
   }
 
   batch = first_batch(folder)
-  expect batch.is_empty() and batch.unfinished.is_empty()
+  expect batch.is_empty() and batch.unsettled.is_empty()
 }
 
 test "a file that can't be used is set aside" {
@@ -124,7 +124,7 @@ test "an unfinished file gets a minute" {
   folder = open_inbox()
   folder.save("a.keys", "seen {Clock.now()}\n")
   _ = tasks.sleep(59s)
-  expect first_batch(folder).is_empty() and first_batch(folder).unfinished.size == 1
+  expect first_batch(folder).is_empty() and first_batch(folder).unsettled.size == 1
   _ = tasks.sleep(2s)
   expect reasons(first_batch(folder)) == ["its last line isn't `end`"]
 }
@@ -155,6 +155,43 @@ test "no file waits beside a rejected one" {
   folder.save("whole.keys", seen_in(-1h))
   folder.save("bad.keys", "nonsense\nend")
   expect accepted_names(first_batch(folder)) == ["whole.keys"]
+}
+
+// The next listing finds just this file.
+fn miss_all_but(folder: io.Folder, name: Str) {
+  Fs.list_with_stat.answer_next(:ok(folder.list().filter(entry => entry.name == name)))
+}
+
+test "a file waits for one that the listing missed, be it older, unfinished or bad" {
+  folder = open_inbox()
+  var held = HeldSince()
+  folder.save("missed.keys", each(seen_in(-2h), "", "nonsense\nend", seen_in(1h)))
+  folder.save("found.keys", seen_in(-1h))
+  miss_all_but(folder, "found.keys")
+  batch = read_batch(folder, edit held, Clock.monotonic())
+  expect batch.is_empty() and batch.unsettled.size == 1
+
+  folder.save("missed.keys", seen_in(-2h))
+  expect accepted_names(read_batch(folder, edit held, Clock.monotonic()))
+    == ["missed.keys", "found.keys"]
+}
+
+test "a file that the listing missed isn't left to outlast a rejected one" {
+  folder = open_inbox()
+  folder.save("missed.keys", seen_in(-1h))
+  folder.save("bad.keys", "nonsense\nend")
+  miss_all_but(folder, "bad.keys")
+  batch = first_batch(folder)
+  expect accepted_names(batch) == ["missed.keys"] and batch.rejected.size == 1
+}
+
+test "a file that was still growing when it was listed is applied only once" {
+  folder = open_inbox()
+  folder.save("a.keys", "")
+  miss_all_but(folder, "a.keys")
+  folder.save("a.keys", seen_in(-1h))
+  expect first_batch(folder).is_empty()
+  expect accepted_names(first_batch(folder)) == ["a.keys"]
 }
 
 test "a file that's gone by the time it's read isn't held against any key" {

@@ -24,7 +24,7 @@ pub fn Silence.new(query_interval: Period, started: Time) -> Silence {
 }
 
 // Logs the alarm if it's due. `latest` is the time of the newest observation.
-pub fn Silence.check(edit self, latest: Moment, has_unfinished: Bool, now: Time) {
+pub fn Silence.check(edit self, latest: Moment, has_unsettled: Bool, now: Time) {
   claim never uses files
 
   // Silence is counted from the newest observation, and nothing but another one starts it over.
@@ -36,12 +36,12 @@ pub fn Silence.check(edit self, latest: Moment, has_unfinished: Bool, now: Time)
   }
 
   // Too long a silence raises the alarm, unless it was raised less than a query interval ago, or an
-  // unfinished file has put it off for less than a minute. Nothing else raises it.
+  // unsettled file has put it off for less than a minute. Nothing else raises it.
   claim (logging.error called)
     == ((now.wall - @since.wall > @query_interval or now.steady - @since.steady > @query_interval)
       and match old @alarm {
-        :off => not has_unfinished
-        :put_off(since) => not has_unfinished or now.steady - since >= 1m
+        :off => not has_unsettled
+        :put_off(since) => not has_unsettled or now.steady - since >= 1m
         :raised(at) => now.steady - at >= @query_interval
       })
 
@@ -67,7 +67,7 @@ pub fn Silence.check(edit self, latest: Moment, has_unfinished: Bool, now: Time)
   }
 
   if @alarm == :off { @alarm = :put_off(now.steady) }
-  if (@alarm is :put_off(_) and not has_unfinished) or @time_to_alarm(now) <= 0s {
+  if (@alarm is :put_off(_) and not has_unsettled) or @time_to_alarm(now) <= 0s {
     @alarm = :raised(now.steady)
     @raise_alarm()
   }

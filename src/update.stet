@@ -140,7 +140,7 @@ pub fn apply(edit tracker: Tracker, batch: Batch, now: Moment, policy: Policy) {
   }
 }
 
-// The observations that are no newer than the one at `at`, but come after it or are unfinished.
+// The observations that are no newer than the one at `at`, but come after it or are unsettled.
 fn still_waiting(batch: Batch, at: Int) -> List<Observation> {
   proved require 0 <= at < batch.accepted.size and inbox.is_in_order(batch.accepted)
   proved require every file in batch.accepted[..at] {
@@ -154,7 +154,7 @@ fn still_waiting(batch: Batch, at: Int) -> List<Observation> {
   }
 
   seen = batch.accepted[at].observation.seen
-  var waiting = batch.unfinished.filter(so_far => so_far.seen <= seen)
+  var waiting = batch.unsettled.filter(so_far => so_far.seen <= seen)
   for file in batch.accepted[at + 1..] {
     if file.observation.seen > seen { break }
     waiting.push(file.observation)
@@ -186,7 +186,7 @@ spec fn file_events(files: [Accepted], batch: Batch, id: KeyId, policy: Policy) 
 spec fn is_contested(batch: Batch, id: KeyId, seen: Moment) -> Bool {
   (any file in batch.accepted {
     file.observation.seen == seen and lacks(file.observation, id)
-  }) or any so_far in batch.unfinished { so_far.seen <= seen and lacks(so_far, id) }
+  }) or any so_far in batch.unsettled { so_far.seen <= seen and lacks(so_far, id) }
 }
 
 spec fn closing_events(files: [Rejected], id: KeyId) -> [Event] {
@@ -209,7 +209,7 @@ spec fn ends_hold_down(end: Moment, batch: Batch, id: KeyId, was: State, policy:
     and (every file in batch.accepted {
       if 0s <= end - file.observation.seen <= policy.hold_down { not lacks(file.observation, id) }
     })
-    and every so_far in batch.unfinished { so_far.seen > end or not lacks(so_far, id) }
+    and every so_far in batch.unsettled { so_far.seen > end or not lacks(so_far, id) }
 }
 
 spec fn is_listed_since(files: [Accepted], id: KeyId, since: Moment) -> Bool {

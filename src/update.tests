@@ -155,7 +155,7 @@ test "each key is judged by all the files of one time, and one that comes afterw
 }
 
 test "a key that an unfinished file held back goes on waiting, and is trusted next time" {
-  contested = Batch { ..daily(3, 3, [key(1), key(2)]), unfinished: [on_day(2, [key(2)])] }
+  contested = Batch { ..daily(3, 3, [key(1), key(2)]), unsettled: [on_day(2, [key(2)])] }
   var tracker = tracker_after([daily(0, 2, [key(1), key(2)]), contested])
   expect tracker.state_of(key(1).id) == :add_pending(day(0))
   expect tracker.state_of(key(2).id) == :valid
