@@ -610,6 +610,7 @@ test "a file that takes minutes to write holds back trust in just the keys that 
       (without_end(noon, [key_a]), false),
       (without_end(day(4), [key_a]), false),
       (without_end(noon, [key_a]) + key_b, false),  // Its last line may yet grow.
+      (without_end(noon, [key_b]) + key_b.replace("257", "385"), false),  // Or it may not.
       ("seen 2020-01", false),
       (without_end(noon, [key_a, key_b]), true),
       (without_end(noon, [key_b]) + "257 1", true),
@@ -652,6 +653,32 @@ test "a file waits for little over a minute from when it's found, whatever else 
     }
 
     expect anchors() == [key_b]
+  })
+}
+
+const key_c_revoked = "385 15 AwMDAwMDAwMDAwMDAwMDAwMDAwMDAwMDAwMDAwMDAwM="
+
+test "a key gets no trust ahead of an unfinished file that revokes it" with scenarios {
+  on_machine(() => {
+    adopt_keys([key_a])
+    process = start_daily()
+    for number in 0..=1 { observe_day(number, [key_a, key_c]) }
+    noon = day(1) + 12h
+    write_file("in/slow.keys", "seen {noon}\n")
+    observe_day(2, [key_a, key_c])
+    wait(30s)
+
+    keys: List<Str> = each([key_a, key_c_revoked], [key_a, key_c, key_c_revoked])
+    write_file("in/slow.keys", without_end(noon, keys))
+    wait(44s)
+    expect read_file("in/day2.keys") is none and anchors() == [key_a]
+
+    is_finished = each(true, false)
+    if is_finished { write_file("in/slow.keys", key_set(noon, keys)) }
+    wait(1m)
+    expect (read_file("in/rejected/slow.keys") is none) == is_finished
+    expect has_comment("key 13376: revoked") == is_finished
+    expect anchors() == [key_a] and not process.stderr().contains(`to="valid"`)
   })
 }
 
