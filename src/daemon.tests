@@ -12,6 +12,7 @@ data Arrival {
   half_hours: HalfHours,
   is_found: Bool,  // by the listing that's under way
   ends_listing: Bool,
+  is_revoking: Bool,
 }
 
 type HalfHours = Int where 0 <= it <= 5
@@ -25,12 +26,13 @@ data Dropped {
 
 fn hour(number: Int) -> Moment { Moment.from_seconds(1_577_836_800) + 1h * number }
 
-// There are eight keys, and each file lacks the one with its own number. Key n has the tag 1033 +
-// n.
-fn key_set(seen: Moment, number: Int) -> Text {
+// There are eight keys, and each file lacks or revokes the one with its own number. Key n has the
+// tag 1033 + n.
+fn key_set(seen: Moment, number: Int, is_revoking: Bool = false) -> Text {
   var text = "seen {seen}\n"
   for key in u8(0)..8 {
-    if key != number { text.add("257 8 {codec.base64([0, key])}\n") }
+    if key != number or is_revoking { text.add("257 8 {codec.base64([0, key])}\n") }
+    if key == number and is_revoking { text.add("385 8 {codec.base64([0, key])}\n") }
   }
 
   "{text}end\n"
@@ -43,7 +45,7 @@ fn drop_files(arrivals: [Arrival], date: fn(Int) -> Moment) -> List<Dropped> {
   var listing = Fs.list_with_stat.calls.size + 1
   for number, arrival in arrivals {
     (name, seen) = ("{number}.keys", date(number))
-    folder.save(name, key_set(seen, number))
+    folder.save(name, key_set(seen, number, arrival.is_revoking))
     dropped.push(Dropped { name, seen, listing })
 
     entry = io.Entry { name, stat: folder.stat(name) else panic("it was just saved") }
@@ -107,14 +109,30 @@ fn giver_of_trust(key: Int, dropped: [Dropped]) -> Int? {
   dropped.find_where(file => line.contains(file.name))
 }
 
-test "in any order, no file gives trust ahead of an earlier arrival that lacks the key" (
-  arrivals: Arrivals,
-) {
+fn expect_no_early_trust(arrivals: [Arrival]) {
   var tracker = halfway()
   dropped = drop_files(arrivals, number => hour(1) + 30m * arrivals[number].half_hours)
   catch_up(edit tracker, dropped)
-  for key, lacking in dropped {
+  for key, against in dropped {
     giver = giver_of_trust(key, dropped) else continue
-    expect giver < key or not (0s <= dropped[giver].seen - lacking.seen <= 2h)
+    expect giver < key or not (0s <= dropped[giver].seen - against.seen <= 2h)
   }
+}
+
+test "in any order, no file gives trust ahead of an earlier arrival that lacks or revokes the key" (
+  arrivals: Arrivals,
+) {
+  expect_no_early_trust(arrivals)
+}
+
+// The first file is held up by the second, and when its turn comes it takes the fourth with it.
+test "nor does one that goes with a file whose wait is up" {
+  found = Arrival { half_hours: 0, is_found: true, ends_listing: true, is_revoking: false }
+  missed = Arrival { ..found, is_found: false, ends_listing: false, is_revoking: each(false, true) }
+  expect_no_early_trust([
+    Arrival { ..found, half_hours: 5 },
+    found,
+    missed,
+    Arrival { ..found, half_hours: 2 },
+  ])
 }

@@ -309,3 +309,9 @@ pub spec fn is_revoked_in(keys: [Dnskey], id: KeyId) -> Bool {
 pub spec fn lacks(observation: Observation, id: KeyId) -> Bool {
   sighting_in(observation.keys, id) == :absent
 }
+
+// It lists the key as a trust anchor, and nowhere with the revoke bit.
+pub spec fn vouches_for(observation: Observation, id: KeyId) -> Bool {
+  (any key in observation.keys { key.id == id and key.flags.is_key_signing() })
+    and not is_revoked_in(observation.keys, id)
+}

@@ -5,7 +5,7 @@ import ./history { Event }
 import ./inbox { Accepted, Batch, Rejected }
 import ./observation { Observation }
 import ./rollover { Policy, State }
-import ./tracker { Change, Tracker, event_of, is_revoked_in, lacks }
+import ./tracker { Change, Tracker, event_of, is_revoked_in, lacks, vouches_for }
 
 pub fn apply(edit tracker: Tracker, batch: Batch, now: Moment, policy: Policy) {
   proved require inbox.is_in_order(batch.accepted)
@@ -29,7 +29,7 @@ pub fn apply(edit tracker: Tracker, batch: Batch, now: Moment, policy: Policy) {
     if tracker.state_of(id) is :add_pending(since) { is_listed_since(batch.accepted, id, since) }
   }
 
-  // No key is trusted ahead of a file that's dated within its hold-down and lacks it.
+  // No key is trusted ahead of a file that's dated within its hold-down and lacks or revokes it.
   claim every id: KeyId {
     spec was = (old tracker).state_of(id)
     if tracker.state_of(id).is_trusted() and not was.is_trusted() {
@@ -202,14 +202,15 @@ pub spec fn revokes(batch: Batch, id: KeyId) -> Bool {
     or any file in batch.rejected { is_revoked_in(file.keys, id) }
 }
 
-// The key could have been waiting for a hold-down by `end`, and no file from that time lacks it.
+// The key could have been waiting for a hold-down by `end`, and no file from that time lacks it. An
+// unsettled file's revocation may never be applied, so such a file has to vouch for the key.
 spec fn ends_hold_down(end: Moment, batch: Batch, id: KeyId, was: State, policy: Policy) -> Bool {
   ((was is :add_pending(since) and end - since >= policy.hold_down)
       or any first in batch.accepted { end - first.observation.seen >= policy.hold_down })
     and (every file in batch.accepted {
       if 0s <= end - file.observation.seen <= policy.hold_down { not lacks(file.observation, id) }
     })
-    and every so_far in batch.unsettled { so_far.seen > end or not lacks(so_far, id) }
+    and every so_far in batch.unsettled { so_far.seen > end or vouches_for(so_far, id) }
 }
 
 spec fn is_listed_since(files: [Accepted], id: KeyId, since: Moment) -> Bool {

@@ -163,6 +163,15 @@ test "a key that an unfinished file held back goes on waiting, and is trusted ne
   expect tracker.state_of(key(1).id) == :valid
 }
 
+test "however an unsettled file lists a key, it lets it be trusted only by vouching for it" {
+  listed = List.filled_by(each(0..=2), _ => key(1, each(257, 256, 385, 384)))
+  last = Batch { ..daily(3, 3, [key(1)]), unsettled: [on_day(each(0..=3), listed)] }
+  is_vouched_for =
+    listed.has(key(1)) and not listed.has(key(1, 385)) and not listed.has(key(1, 384))
+  expect tracker_after([daily(0, 2, [key(1)]), last]).state_of(key(1).id)
+    == if is_vouched_for { :valid } else { :add_pending(day(0)) }
+}
+
 type Day = Int where 0 <= it <= 8
 data Round { first: Day, last: Day, flags: Listing, has_rejected: Bool, now: Day }
 
