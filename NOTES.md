@@ -19,8 +19,9 @@
 5. An anchor file with no trusted key is never written. An alarm is raised instead.
 6. A restart or a crash loses no observation, and every hold-down resumes where it left off.
 7. A key's tag is the standard checksum, and its revoke bit is read apart from its other flags.
-8. No key is trusted ahead of a waiting observation that's dated within its hold-down and lacks it.
-   That covers any that arrived before the one that gives the trust. An adopted key has no hold-down.
+8. No key is trusted ahead of a waiting observation that's dated within its hold-down and lacks or
+   revokes it. That covers any that arrived before the one that gives the trust. An adopted key has
+   no hold-down.
 9. A silence longer than the query interval always raises an alarm.
 10. Only `--adopt` adopts a key. It gives trust only to keys that the anchor file already lists, and
     never to one that's revoked, or that a waiting observation would revoke.
@@ -68,9 +69,10 @@
   it whole. When one file's wait is up, those that are no newer go with it. None waits beside a
   rejected file.
 - While a file is still unfinished, an observation can't end a key's hold-down unless that file
-  already lists the key, or has a later date. The key goes on waiting until the next observation.
-  So a file that's forever being rewritten may keep a new key waiting. A file that has just arrived
-  out of order holds a key back in the same way.
+  has a later date, or already lists the key and nowhere revokes it. A last line with no line end can
+  only count against a key. The key goes on waiting until the next observation, so a file that's
+  forever being rewritten may keep a new key waiting. A file that has just arrived out of order holds
+  a key back in the same way.
 - A rejected file restarts every wait, since it may have lacked the key, and the files that were
   waiting with it count toward none.
 - If a rejected file's only fault is its date, its revocations count, and are saved before it's moved.

@@ -41,10 +41,19 @@ pub fn parse(contents: [u8]) -> Observation {
   parse_lines(first, lines[1..])
 }
 
-// What a file with no `end` says so far, in the lines that are complete.
+// What a file with no `end` says so far, in the lines that are complete. The last line may yet
+// grow, so it can count against a key but never for it.
 pub fn parse_unfinished(contents: [u8]) -> Observation? {
-  lines = split_lines(contents[..try contents.find_last('\n')])
-  parse_lines(try lines.first(), lines[1..]) catch _ { return none }
+  (complete, last) = contents.cut_last('\n')
+  growing = split_lines(try last)
+  lines = split_lines(complete)
+  var so_far = parse_lines(try lines.first(), lines[1..]) catch _ { return none }
+  for line in growing {
+    key = parse_key(line.words) catch _ { continue }
+    if key.flags.is_revoked { so_far.keys.push(key) }
+  }
+
+  so_far
 }
 
 fn parse_lines(first: Line, rest: [Line]) -> Observation {

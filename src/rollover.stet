@@ -20,7 +20,7 @@ pub type State =
 pub type Sighting =
   | absent
   | present
-  | contested  // It's present, but a file that's no newer and is still waiting lacks it.
+  | contested  // It's present, but a file that's no newer and is still waiting lacks or revokes it.
   | revoked
 
 pub type Reason =

@@ -75,7 +75,7 @@ pub fn Entry.is_shown(self) -> Bool {
 }
 
 // `waiting` are the observations that are no newer, and are yet to be applied. A key that one of
-// them lacks can't gain trust.
+// them lacks or revokes can't gain trust.
 pub fn Tracker.observe(
   edit self,
   observation: Observation,
@@ -84,7 +84,7 @@ pub fn Tracker.observe(
 ) -> List<Change> {
   // Every key takes one step, whether or not it's in the observation.
   claim every id: KeyId {
-    spec is_contested = any other in waiting { lacks(other, id) }
+    spec is_contested = any other in waiting { not vouches_for(other, id) }
     @standing(id)
       == (old self).standing(id).after_one(event_of(observation, id, is_contested, policy))
   }
@@ -267,21 +267,21 @@ fn listed_flags(keys: [Dnskey]) -> Map<KeyId, Flags> {
   listed
 }
 
-// The listed keys that one of the waiting observations lacks.
+// The listed keys that one of the waiting observations lacks or revokes.
 fn contested_keys(listed: Map<KeyId, Flags>, waiting: [Observation]) -> Set<KeyId> {
   claim every id, _ in listed {
-    result.has(id) == any other in waiting { lacks(other, id) }
+    result.has(id) == any other in waiting { not vouches_for(other, id) }
   }
 
   if waiting.is_empty() { return Set() }
   var in_all = listed
   for at, other in waiting {
     invariant every id, _ in listed {
-      in_all.has(id) == every earlier in waiting[..at] { not lacks(earlier, id) }
+      in_all.has(id) == every earlier in waiting[..at] { vouches_for(earlier, id) }
     }
 
     in_other = listed_flags(other.keys)
-    in_all.retain((id, _) => in_other.has(id))
+    in_all.retain((id, _) => sighting_of(in_other.get(id), false) == :present)
   }
 
   Set.of(listed.keys().filter(id => not in_all.has(id)))

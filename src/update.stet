@@ -149,7 +149,7 @@ fn still_waiting(batch: Batch, at: Int) -> List<Observation> {
 
   claim every id: KeyId {
     spec first = batch.accepted[at].observation
-    (lacks(first, id) or any other in result { lacks(other, id) })
+    (not vouches_for(first, id) or any other in result { not vouches_for(other, id) })
       == is_contested(batch, id, first.seen)
   }
 
@@ -185,8 +185,8 @@ spec fn file_events(files: [Accepted], batch: Batch, id: KeyId, policy: Policy) 
 
 spec fn is_contested(batch: Batch, id: KeyId, seen: Moment) -> Bool {
   (any file in batch.accepted {
-    file.observation.seen == seen and lacks(file.observation, id)
-  }) or any so_far in batch.unsettled { so_far.seen <= seen and lacks(so_far, id) }
+    file.observation.seen == seen and not vouches_for(file.observation, id)
+  }) or any so_far in batch.unsettled { so_far.seen <= seen and not vouches_for(so_far, id) }
 }
 
 spec fn closing_events(files: [Rejected], id: KeyId) -> [Event] {
