@@ -1258,6 +1258,65 @@ test "whatever fails, forgetting is all or nothing, and the state comes first" w
   })
 }
 
+fn state_text() -> Text {
+  read_file("state/state.json") else panic("the state is gone")
+}
+
+fn apply_day(number: Int, keys: [Str]) {
+  observe_day(number, keys)
+  stop(start_daily())
+}
+
+fn expect_too_old(tag: Int) {
+  files = (state_text(), anchor_text(), io.list("in"))
+  for option in ["", " --adopt", " --forget 9264"] {
+    process = start_command("{daily_arguments}{option}")
+    expect process.wait_for_exit(1s) == 1 and process.stdout().is_empty()
+    expect process.stderr().contains("the state is older than the anchor file")
+    expect process.stderr().contains("key {tag}")
+    expect (state_text(), anchor_text(), io.list("in")) == files
+  }
+}
+
+test "a state from before a revocation is refused, until the operator starts afresh"
+    with scenarios {
+  on_machine(() => {
+    adopt_keys([key_a, key_b])
+    backup = state_text()
+    apply_day(0, [key_a_revoked, key_b])
+    write_file("state/state.json", backup)
+    observe_day(1, [key_b])
+    expect_too_old(5152)
+
+    io.remove_tree("state")
+    write_file("anchors", anchor_text().lines()[1..].join("\n"))
+    expect_adoption(["key 9264: adopted"])
+  })
+}
+
+test "so is one in which the revoked key is waiting or unknown" with scenarios {
+  on_machine(() => {
+    adopt_keys([key_b])
+    apply_day(0, each([key_a, key_b], [key_b]))
+    backup = state_text()
+    apply_day(1, [key_a_revoked, key_b])
+    if each(false, true) { apply_day(3, [key_b]) }  // It's then shown as removed.
+    write_file("state/state.json", backup)
+    expect_too_old(5152)
+  })
+}
+
+test "a state that's ahead isn't refused, even if a revoked key's tag has changed" with scenarios {
+  on_machine(() => {
+    adopt_keys([key_a, key_b, key_d])
+    apply_day(0, [key_a_revoked, key_b, key_d])
+    behind = anchor_text()
+    apply_day(1, [key_a.replace("257", "259"), key_b, key_d])
+    write_file("anchors", behind)
+    expect start_daily().exit_code() is none and anchors() == [key_b, key_d]
+  })
+}
+
 const silence_alarm = "error: ALARM: observations have stopped"
 
 fn start_hourly() -> HostProcess { start_command("{paths} --query-interval 1h --hold-down 2s") }
