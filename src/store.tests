@@ -1,6 +1,7 @@
 import error
 import io
 import system { FakeDisk, FakeLog }
+import ./histories { Steps, anchors_of }
 import ./samples { key, on_day, policy, revoked }
 
 with Fs, Disk, FileInfo, FileControl = FakeDisk.new(), Log = FakeLog.new()
@@ -97,6 +98,27 @@ test "a damaged state is refused" {
 test "another zone's state is refused" {
   root_store().commit(trusting([1]))
   expect Store { ..root_store(), zone: "example." }.load() fails error.Error { .. }
+}
+
+test "a state is refused just if the anchor file shows a revocation that it lacks" (steps: Steps) {
+  trackers = histories.trackers(steps)
+  for state in trackers {
+    root_store().save_state(state)
+    for writer in trackers {
+      Fs.files["anchors"] = anchors_of(writer).into_bytes()
+      is_lost = writer.keys.any(
+        (id, entry) => entry.is_shown()
+          and entry.state.is_retired()
+          and not state.state_of(id).is_retired()
+      )
+
+      if is_lost {
+        expect root_store().resume() fails error.Error { .. }
+      } else {
+        expect root_store().resume() == state
+      }
+    }
+  }
 }
 
 test "a fresh start is refused only if the anchor file's first line is the program's own" {
