@@ -13,7 +13,8 @@
 1. A key is trusted only after it was in every observation for a full hold-down, with no gap longer
    than the query interval. A gap restarts its wait. The one exception is a key that's adopted.
 2. A revoked key is never trusted again, even if it's forgotten or comes back without the bit, unless
-   the operator chooses to start afresh.
+   the operator chooses to start afresh. Restoring an older state undoes no revocation that the
+   program's anchor file shows.
 3. A trusted key stays trusted until it's revoked or the operator forgets it, even while it's missing.
 4. The anchor file is replaced only after the state that justifies it is saved.
 5. An anchor file with no trusted key is never written. An alarm is raised instead.
@@ -99,6 +100,13 @@
 - With no state file, it won't start if the anchor file begins with `; Written by holddown`, or can't
   be read. It saves nothing and leaves the observations alone. Otherwise it starts afresh, with a
   warning that mentions `--adopt`, and knows of no revocations. That's so even if a state was lost.
+- With a state file, it won't start if the anchor file can't be read, or if it begins with
+  `; Written by holddown` and a comment shows a key as revoked or removed that the state doesn't.
+  Adopting and forgetting stop too, and no file changes. A state that's ahead of the file is accepted.
+- A key's comment is followed by `;   sha256 DIGEST`, of its algorithm and public key, if its flags
+  aren't 257. So is a revoked key's, if its tag is shared or another revoked key has been forgotten.
+- Earlier releases wrote no digests. Until such a file is rewritten, its revocations are matched by
+  tag alone, with the keys' flags either all as they are now or all 257.
 - The anchor file can't be the state file or be in the folder of observations, even through a link.
 - The lock is on the state's folder, so a second copy can start if that folder is replaced.
 - The log names a key by its tag without the revoke bit. A revocation also gives its record's tag.

@@ -23,6 +23,18 @@ pub fn Store.resume(self) -> Tracker {
     }
   }
 
+  // Nor is a state used that lacks a revocation which that file shows.
+  claim if succeeds {
+    after Store.load returned some(saved) {
+      io.read(@anchor_path) failed io.Error { reason: :missing, .. }
+        or any io.read(path) returned contents {
+          path == @anchor_path
+            and (not contents.starts_with("; Written by holddown")
+              or anchor_file.lost_revocations(contents, saved).is_empty())
+        }
+    }
+  }
+
   tracker = @load() else {
     @check_fresh_start()
     logging.warn(
@@ -31,6 +43,7 @@ pub fn Store.resume(self) -> Tracker {
     return Tracker.new()
   }
 
+  @check_revocations(tracker)
   logging.info("resumed", [("latest_observation", "{tracker.latest}")])
   tracker
 }
@@ -77,6 +90,22 @@ pub fn Store.check_fresh_start(self) {
   var message: LogLine = "the state is missing: there's no {@state_path.display()}, "
   message.add("but holddown wrote {@anchor_path.display()}. Removing that file's first line, ")
   message.add("`; Written by holddown`, starts afresh and forgets every revocation")
+  fail error.other(message)
+}
+
+// The state is saved first, so it can only lack one of the anchor file's revocations if it's an old
+// copy. Using it would give that key its trust back.
+fn Store.check_revocations(self, tracker: Tracker) {
+  anchors = io.read(@anchor_path) catch io.Error { reason: :missing, .. } { return }
+  if not anchors.starts_with(anchor_file.mark) { return }
+  lost = anchor_file.lost_revocations(anchors, tracker)
+  if lost.is_empty() { return }
+
+  var message: LogLine = "the state is older than the anchor file: {@state_path.display()} lacks "
+  message.add("the revocation of key {lost[0]}")
+  for tag in lost[1..] { message.add(", key {tag}") }
+  message.add(", which {@anchor_path.display()} shows. Restore a newer state, or else remove both ")
+  message.add("the state and the anchor file's first line, and use --adopt to start afresh")
   fail error.other(message)
 }
 
