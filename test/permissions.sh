@@ -13,10 +13,10 @@ fi
 
 # holddown HOW OPTION...: runs it by way of `env` or `unprivileged`, and sets $status.
 holddown() {
-  how=$1
+  launcher=$1
   shift
   status=0
-  $how timeout 10 "$PROGRAM" --observations in --state state --anchors etc/anchors \
+  $launcher timeout 10 "$PROGRAM" --observations in --state state --anchors "$anchors" \
     --query-interval 25h --hold-down 2d "$@" > outcomes 2> log || status=$?
 }
 
@@ -43,7 +43,7 @@ expect_refusal() {
     files | cmp - before
     test $status = 1
     test ! -s outcomes
-    grep -q 'etc/anchors' log
+    grep -q etc/anchors log
   done
 }
 
@@ -54,7 +54,30 @@ expect_forgotten() {
   test "$(grep -c 9264 etc/anchors)" = 0
 }
 
+anchors=etc/anchors
+ln -s etc/anchors link
 prepare 4242 4242 1770
 expect_refusal unprivileged
 chmod -t etc
 expect_forgotten unprivileged
+
+# Whoever owns what, it refuses just when the system would refuse to rename a file over that one.
+for how in env unprivileged; do
+  for file_owner in "$(id -u)" 4242; do
+    for folder_owner in "$(id -u)" 4242; do
+      for mode in 770 1770 550 1550; do
+        for anchors in etc/anchors link; do
+          echo "$how, $file_owner's file, $folder_owner's folder of mode $mode, as $anchors"
+          prepare "$file_owner" "$folder_owner" "$mode"
+          expectation=expect_refusal
+          if $how sh -c 'cp etc/anchors etc/new && mv etc/new etc/anchors' 2> /dev/null; then
+            expectation=expect_forgotten
+          fi
+
+          prepare "$file_owner" "$folder_owner" "$mode"
+          $expectation $how
+        done
+      done
+    done
+  done
+done
