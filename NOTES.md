@@ -96,7 +96,8 @@
 - A clock that's set back doesn't hide a silence: the alarm also comes once this run has gone a query
   interval without a new observation, plus up to five minutes if the newest was dated ahead.
 - The program won't start on a damaged state, another zone's state, a state folder that's in use, or
-  an anchor file that it couldn't write.
+  an anchor file that it couldn't write, or couldn't replace by a rename. That includes another
+  owner's in a sticky folder, unless it has the privilege, and one that's append-only or a mount point.
 - With no state file, it won't start if the anchor file begins with `; Written by holddown`, or can't
   be read. It saves nothing and leaves the observations alone. Otherwise it starts afresh, with a
   warning that mentions `--adopt`, and knows of no revocations. That's so even if a state was lost.

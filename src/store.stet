@@ -1,8 +1,10 @@
 // The two files that the program writes: its own state, and the resolver's anchor file.
 import error
+import file_details
 import io
 import json { Json }
 import logging
+import unix { FileControl, FileInfo }
 import ./anchor_file { Zone }
 import ./tracker { Tracker }
 
@@ -114,9 +116,38 @@ data Abandoned {}
 // The first anchor file may not be due for a month, which is too late to learn that it can't be
 // written. So this begins a save and abandons it, which leaves the file as it was.
 pub fn Store.check_anchor_path(self) {
-  claim never uses files except [io.save_with]
+  claim never uses files except [files.read, io.save_with, FileControl.remove_folder_in]
 
   io.save_with(@anchor_path, _ => fail Abandoned {}) catch Abandoned(_) {}
+  check_renaming(file_details.resolve_link(@anchor_path))
+}
+
+// Fails if the system would refuse the rename that ends a save.
+fn check_renaming(path: Path) {
+  if io.stat(path)?.kind != :file { return }  // Nothing is renamed over /dev/null.
+  file = io.open(path)
+  name = path.name() else fail io.error(path, :invalid)
+  folder = match FileInfo.open_parent(path, :manage) {
+    :ok(folder) => folder
+    :failed(reason) => fail io.error(path, reason)
+  }
+
+  if FileInfo.id_of(file.handle) is :ok(inner)
+      and FileInfo.id_of(folder) is :ok(outer)
+      and inner.mount != outer.mount {
+    fail error.other("{path.display()} can't be replaced, since it's a mount point")
+  }
+
+  // Owners and modes can't tell the rest, since privileges count too. But Linux makes the same
+  // checks for rmdir, and only then finds that a file isn't a folder. So this asks it, and removes
+  // nothing.
+  match FileControl.remove_folder_in(folder, name.bytes) {
+    :failed(:not_folder | :missing) | :done => {}
+    :failed(:denied) => fail error.other(
+      "{path.display()} can't be replaced, since it's another owner's in a sticky folder, or append-only"
+    )
+    :failed(reason) => fail io.error(path, reason)
+  }
 }
 
 // Saves the state, and then brings the anchor file into line with it.

@@ -1,6 +1,7 @@
 import error
 import io
 import system { FakeDisk, FakeLog }
+import unix { FileIdentity }
 import ./histories { Steps, anchors_of }
 import ./samples { key, on_day, policy, revoked }
 
@@ -152,4 +153,13 @@ test "an anchor file that couldn't be written is noticed" {
     store = Store { ..root_store(), anchor_path: system.any_path(path) }
     expect store.check_anchor_path() fails io.Error { .. }
   }
+}
+
+test "so is one that's mounted by itself, as in a container" {
+  Fs.files["anchors"] = copy "old".bytes
+  for mount in 1..=2 {
+    FileInfo.id_of.answer_next(:ok(FileIdentity { mount, created: none }))
+  }
+
+  expect root_store().check_anchor_path() fails error.Error { .. }
 }
