@@ -1258,6 +1258,28 @@ test "whatever fails, forgetting is all or nothing, and the state comes first" w
   })
 }
 
+test "a forget that was killed is finished by running it again" with scenarios {
+  on_machine(() => {
+    adopt_keys([key_a, key_b])
+    behind = anchor_text()
+    _ = expect_forgotten(9264)
+    write_file("anchors", behind)
+    _ = expect_forgotten(9264)
+    expect anchors() == [key_a]
+    expect_not_forgotten("9264", 1, "no key has that tag")
+  })
+}
+
+test "it can't be finished if no key is trusted, and nothing is promised" with scenarios {
+  on_machine(() => {
+    adopt_keys([key_a])
+    apply_day(0, [key_a, key_c])
+    apply_day(1, [key_a_revoked])
+    expect_not_forgotten("13376", 1, "no key would be trusted")
+    expect not forget(13376).stderr.contains("normal start")
+  })
+}
+
 fn state_text() -> Text {
   read_file("state/state.json") else panic("the state is gone")
 }
