@@ -1,4 +1,7 @@
+import system { Disks, FakeDisk }
+import unix { FakeWatch }
 import ./dnskey { Dnskey, KeyId }
+import ./histories { Steps, anchors_of }
 import ./samples { key, on_day, policy, revoked }
 
 const twin = Dnskey { ..key(1), id: KeyId { algorithm: 8, public_key: [0, 0, 0, 1] } }
@@ -36,4 +39,49 @@ test "some other key has to be trusted, though it may be missing" {
 
   _ = tracker.revoke([revoked(1)])
   expect apply(edit tracker, u16(each(1034..=1036))) fails :none_trusted
+}
+
+fn is_forgotten(store: Store, tag: u16) -> Bool {
+  run("in", store, tag) catch error.Error(_) { return false }
+  true
+}
+
+fn is_shown(tracker: Tracker, id: KeyId) -> Bool { tracker.keys.get(id)?.is_shown() == true }
+
+fn shown_with(tracker: Tracker, tag: u16) -> List<KeyId> {
+  tracker.keys.filter_map((id, entry) => {
+    if entry.is_shown() and entry.key(id).tag() == tag { id } else { none }
+  })
+}
+
+// Runs that were cut short can leave the anchor file any number of steps behind the state.
+test "however far behind the anchor file is, success means that the named key is gone from it" (
+  steps: Steps,
+) with Fs, Disk, FileInfo, FileControl, Disks = FakeDisk.new(), Watch = FakeWatch.new() {
+  io.make_folders("in")
+  store = Store { zone: ".", state_path: "state.json", anchor_path: "anchors" }
+  trackers = histories.trackers(steps)
+  state = trackers[steps.size]
+  for writer in trackers {
+    for tag in [u16(1034), 1036, 1038] {
+      store.commit(state)
+      io.save("anchors", anchors_of(writer))
+      in_state = shown_with(state, tag)
+      named = if in_state.is_empty() { shown_with(writer, tag) } else { in_state }
+
+      if is_forgotten(store, tag) {
+        saved = store.resume()
+        expect io.read_text("anchors") == anchors_of(saved)
+        expect not named.is_empty() and not named.any(id => is_shown(saved, id))
+        if in_state.is_empty() { expect saved == state }
+      } else {
+        expect store.resume() == state and io.read_text("anchors") == anchors_of(writer)
+
+        // The tag is shared or unknown, or else it may be that of a key that's still on the books.
+        has_new_key = histories.ids.any(id => is_shown(state, id) and not is_shown(writer, id))
+        expect in_state.size != 1
+        expect named.is_empty() or named.any(id => is_shown(state, id)) or has_new_key
+      }
+    }
+  }
 }

@@ -1240,13 +1240,17 @@ test "whatever fails, forgetting is all or nothing, and the state comes first" w
     result = simulate(() => forget(13376))
     (left_state, left_anchors) = (read_file("state/state.json"), anchor_text())
 
-    // If it wasn't saved it can be done again, and otherwise a normal start finishes it.
+    // Running it again finishes it, wherever it stopped. Once it's saved, so does a normal start.
     if left_state == old_state {
       expect left_anchors == old_anchors
       _ = expect_forgotten(13376)
     } else {
-      if left_anchors == old_anchors { expect_not_forgotten("13376", 1, "until a normal start") }
-      stop(start_daily())
+      if left_anchors == old_anchors and each(true, false) {
+        _ = expect_forgotten(13376)
+      } else {
+        stop(start_daily())
+      }
+
       expect read_file("state/state.json") == left_state
     }
 
