@@ -33,6 +33,7 @@
 13. A forgotten key gets no trust without a whole new hold-down, unless it's adopted anew.
 14. Forgetting is all or nothing, even if it's killed. It isn't an observation: it makes no file late,
     doesn't end a silence, and leaves the waiting files where they are.
+15. When `--forget` exits with 0, the anchor file has nothing about the key that was named.
 
 ## Other rules
 - The resolver checks the signatures. It drops only key sets that it validated, with a revoke bit only
@@ -106,8 +107,8 @@
   Adopting and forgetting stop too, and no file changes. A state that's ahead of the file is accepted.
 - A key's comment is followed by `;   sha256 DIGEST`, of its algorithm and public key, if its flags
   aren't 257. So is a revoked key's, if its tag is shared or another revoked key has been forgotten.
-- Earlier releases wrote no digests. Until such a file is rewritten, its revocations are matched by
-  tag alone, with the keys' flags either all as they are now or all 257.
+- Earlier releases wrote no digests. Until such a file is rewritten, its comments are matched by tag
+  alone, with the keys' flags taken to be 257. For revocations, their present flags are tried too.
 - The anchor file can't be the state file or be in the folder of observations, even through a link.
 - The lock is on the state's folder, so a second copy can start if that folder is replaced.
 - The log names a key by its tag without the revoke bit. A revocation also gives its record's tag.
@@ -124,8 +125,11 @@
 - An adoption takes effect when the state is saved. If it's stopped or fails after that, adopting again
   or a normal start writes the anchor file.
 - Forgetting takes effect when the state is saved, which rule 4 puts first. If it's stopped or the disk
-  fails after that, the anchor file still shows the key until a normal start. Meanwhile, forgetting it
-  again is refused and says so, and adopting would take the key's record anew.
+  fails after that, the anchor file still shows the key until it's forgotten again, or until a normal
+  start. Meanwhile, adopting would take the key's record anew.
+- If no key has the tag but the anchor file has a comment for it, forgetting just rewrites that file,
+  with the usual line. It refuses if no key is trusted, or if the comment may be about a key that's
+  still on the books under another tag, as when its flags changed just before a kill.
 - Forgetting doesn't read the waiting files. They count toward the key's new hold-down, and a revocation
   in one of them, of that key or another, takes effect at the next start or adoption.
 - A revoked key that's forgotten has no tag for `--forget` to match. Its comment comes back if an

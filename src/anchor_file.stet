@@ -46,8 +46,6 @@ pub fn render(zone: Zone, tracker: Tracker) -> Text? {
   "{mark}. Edits will be lost.\n{states(tracker)}{records(zone, trusted)}"
 }
 
-pub fn has_comment(contents: [u8], tag: u16) -> Bool { contents.contains("\n; key {tag}: ") }
-
 data Comment { tag: u16, is_revocation: Bool, digest: Text? = none }
 
 fn read_comments(contents: [u8]) -> List<Comment> {
@@ -97,6 +95,17 @@ fn unmatched_tags(comments: [Comment], keys: [Dnskey]) -> List<u16> {
   }
 
   by_digest.values() + tag_counts.keys().filter(tag => tag_counts[tag] > 0)
+}
+
+// Whether the file has a comment with this tag, and only for keys that the tracker no longer shows.
+// A key whose flags have changed since the file was written is still shown, under another tag.
+pub fn is_left_over(contents: [u8], tracker: Tracker, tag: u16) -> Bool {
+  comments = read_comments(contents)
+  if not comments.any(comment => comment.tag == tag) { return false }
+  by_digest = Map.of_pairs(comments.filter_map(comment => (try comment.digest, comment.tag)))
+  not tracker.keys.any((id, entry) => {
+    entry.is_shown() and (by_digest.get(digest_of(id)) else with_usual_flags(id).tag()) == tag
+  })
 }
 
 fn with_usual_flags(id: KeyId) -> Dnskey { Dnskey { flags: Flags.parse(usual_flags), id } }

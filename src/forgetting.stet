@@ -16,7 +16,7 @@ table Refusal  | message: LogLine {
 
 pub fn run(inbox_path: Path, store: Store, tag: u16) {
   // Its only write is one commit, so it's all or nothing, and no waiting file is touched.
-  claim never uses files except [files.read, io.sync_parent, Store.commit]
+  claim never uses files except [files.read, Store.commit]
   claim Store.commit.calls.size <= 1 and apply.calls.size <= 1
   claim if succeeds { Store.commit returned _ }
   claim before Console.print { Store.commit returned _ }
@@ -27,6 +27,12 @@ pub fn run(inbox_path: Path, store: Store, tag: u16) {
   claim before Store.load(source) { identical(source, store) }
   claim before apply(tracker, named) {
     named == tag and last Store.load returned saved and identical(tracker, saved else Tracker.new())
+  }
+
+  claim before apply(tracker, _, is_left_over) {
+    any io.read(path) returned contents {
+      path == store.anchor_path and is_left_over == anchor_file.is_left_over(contents, tracker, tag)
+    } or not is_left_over
   }
 
   claim before Store.commit(target, tracker) {
@@ -42,32 +48,29 @@ pub fn run(inbox_path: Path, store: Store, tag: u16) {
   var tracker = store.resume()
   anchors = io.read(store.anchor_path) catch io.Error { reason: :missing, .. } { [] }
 
-  change = apply(edit tracker, tag) catch refusal {
-    var message: LogLine = "can't forget key {tag}: {refusal.message}"
-
-    // An earlier run may have been stopped between saving the state and replacing the anchor file.
-    if refusal == :unknown_tag and anchor_file.has_comment(anchors, tag) {
-      io.sync_parent(store.state_path)  // Or a power cut could still undo that save.
-      message.add(". The anchor file still shows it, until a normal start rewrites that file")
-    }
-
-    fail error.other(message)
+  is_left_over = anchor_file.is_left_over(anchors, tracker, tag)
+  change = apply(edit tracker, tag, is_left_over) catch refusal {
+    fail error.other("can't forget key {tag}: {refusal.message}")
   }
 
-  update.log_changes([change])
+  if change is some(made) { update.log_changes([made]) }
   store.commit(tracker)
   Console.print("key {tag}: forgotten")
 }
 
-fn apply(edit tracker: Tracker, tag: u16) -> Change {
-  // It succeeds exactly if one key has the tag, and another is trusted.
-  claim succeeds == any id, _ in (old tracker).keys {
-    has_tag(old tracker, id, tag)
-      and (every other, _ in (old tracker).keys {
-        other == id or not has_tag(old tracker, other, tag)
-      })
-      and any other, entry in (old tracker).keys { other != id and entry.state.is_trusted() }
+// A run that's stopped between saving the state and replacing the anchor file leaves the tag over
+// in that file. There's then no change to make, and only the file to rewrite.
+fn apply(edit tracker: Tracker, tag: u16, is_left_over: Bool = false) -> Change? {
+  // It succeeds exactly if one key has the tag or it's left over, and some other key is trusted.
+  spec is_one_key = any id: KeyId {
+    every other: KeyId { has_tag(old tracker, other, tag) == (other == id) }
   }
+
+  spec is_no_key = every id: KeyId { not has_tag(old tracker, id, tag) }
+  claim succeeds
+    == ((is_one_key or (is_no_key and is_left_over)) and any id, entry in (old tracker).keys {
+      entry.state.is_trusted() and not has_tag(old tracker, id, tag)
+    })
 
   // That's one event in that key's history, and every other key stays just as it was.
   claim tracker.latest == old tracker.latest
@@ -88,18 +91,19 @@ fn apply(edit tracker: Tracker, tag: u16) -> Change {
   }
 
   id = find_key(tracker, tag)
+  if id is none and not is_left_over { fail Refusal.unknown_tag }
 
   // Otherwise the old anchor file would stay, and the resolver would go on trusting what it lists.
   if not tracker.keys.any((other, entry) => other != id and entry.state.is_trusted()) {
     fail Refusal.none_trusted
   }
 
-  tracker.forget(id)
+  tracker.forget(try id)
 }
 
-fn find_key(tracker: Tracker, tag: u16) -> KeyId {
+fn find_key(tracker: Tracker, tag: u16) -> KeyId? {
   claim if succeeds {
-    every id: KeyId { has_tag(tracker, id, tag) == (id == result) }
+    every id: KeyId { has_tag(tracker, id, tag) == (result == id) }
   }
 
   claim if fails {
@@ -121,7 +125,7 @@ fn find_key(tracker: Tracker, tag: u16) -> KeyId {
     found = id
   }
 
-  found else fail Refusal.unknown_tag
+  found
 }
 
 spec fn has_tag(tracker: Tracker, id: KeyId, tag: u16) -> Bool {

@@ -42,7 +42,6 @@ claim never uses files except [
   inbox.clear,
   lock_state,
   io.Folder.open_to_edit,
-  io.sync_parent,
 ]
 
 // The claims of these three cover every save and every deletion, since nothing else makes one.

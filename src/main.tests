@@ -1274,6 +1274,19 @@ test "a forget that was killed is finished by running it again" with scenarios {
   })
 }
 
+test "a key whose tag changed just before a kill isn't taken to have been forgotten"
+    with scenarios {
+  on_machine(() => {
+    adopt_keys([key_a, key_b])
+    behind = anchor_text()
+    apply_day(0, [key_a, key_b.replace("257", "259")])
+    write_file("anchors", behind)
+    expect_not_forgotten("9264", 1, "no key has that tag")
+    _ = expect_forgotten(9266)
+    expect anchors() == [key_a]
+  })
+}
+
 test "it can't be finished if no key is trusted, and nothing is promised" with scenarios {
   on_machine(() => {
     adopt_keys([key_a])
