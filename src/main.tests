@@ -1126,6 +1126,13 @@ test "a shared or unknown tag, a wrong command line or a running copy stops forg
   })
 }
 
+test "giving --forget twice is a wrong command line" with scenarios {
+  on_machine(() => {
+    adopt_keys([key_a, key_b, key_c])
+    expect_not_forgotten("9264 --forget {each(13376, 9264)}", 2, "--forget")
+  })
+}
+
 test "a revoked key that's forgotten loses its comment, and is never trusted again" with scenarios {
   on_machine(() => {
     adopt_keys([key_a, key_b])
