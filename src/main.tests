@@ -1133,6 +1133,27 @@ test "giving --forget twice is a wrong command line" with scenarios {
   })
 }
 
+test "however the tags are given, success leaves nothing about any of them" with scenarios {
+  on_machine(() => {
+    adopt_keys([key_a, key_b, key_c])
+    tags = List.filled_by(each(1..=3), _ => each(9264, 13376))
+    words = match each(0..4) {
+      0 => tags.map(tag => "--forget {tag}").join(" ")
+      1 => tags.map(tag => "--forget={tag} --zone .").join(" ")
+      2 => "--forget {tags.map(tag => "{tag}").join(" ")}"
+      else => "--forget {tags.map(tag => "{tag}").join(",")}"
+    }
+
+    before = (state_text(), anchor_text())
+    result = run_command("{daily_arguments} --zone . {words}")
+    if result.exit_code == 0 {
+      expect not tags.any(tag => mentions(tag))
+    } else {
+      expect tags.size > 1 and result.exit_code == 2 and (state_text(), anchor_text()) == before
+    }
+  })
+}
+
 test "a revoked key that's forgotten loses its comment, and is never trusted again" with scenarios {
   on_machine(() => {
     adopt_keys([key_a, key_b])
