@@ -1,13 +1,7 @@
 # Notes
 
 ## Open questions about the spec
-- **Should a revoked key that's forgotten be able to earn trust again?** It can't, by rule 2. Its
-  comment goes, but the state keeps the revocation, so it gets no new hold-down and can't be adopted.
-- **Should `--forget` work if no key would be trusted afterward?** It's refused, since rule 5 would
-  leave the old anchor file in place, and the resolver would go on trusting what it lists. So the last
-  trusted key can't be forgotten until there's another, and no key can be while none is trusted.
-- **How should an operator name one of two keys that share a tag?** There's no way, so neither can be
-  forgotten, even if the other is revoked.
+None.
 
 ## Rules that must always hold
 1. A key is trusted only after it was in every observation for a full hold-down, with no gap longer
@@ -134,4 +128,6 @@
   in one of them, of that key or another, takes effect at the next start or adoption.
 - A revoked key that's forgotten has no tag for `--forget` to match. Its comment comes back if an
   observation that isn't late lists it.
-- A run forgets one key. As with any option, if `--forget` is given twice, the last counts.
+- A run forgets one key. If any other option is given twice, the last counts.
+- No key can be forgotten while none is trusted, and nor can either of two that share a tag, even if
+  the other is revoked.

@@ -123,7 +123,17 @@ fn run(options: Options) -> u8 {
   0
 }
 
+// The parser keeps only an option's last value, and for a List its help would invite repeats. It
+// takes no abbreviation, and no value that looks like an option, so these are all of the uses.
+fn is_forget_repeated() -> Bool {
+  Env.args().count(word => word == "--forget" or word.starts_with("--forget=")) > 1
+}
+
 fn main() -> u8 {
   options = cli.read<Options>("holddown") catch e { return cli.report(e) }
+  if is_forget_repeated() {
+    return cli.report(cli.invalid("holddown", "--forget can't be given more than once"))
+  }
+
   run(options) catch e { io.report(1, "holddown: {e}") }
 }
