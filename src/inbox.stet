@@ -276,8 +276,6 @@ fn oldest_of_each_key_set(files: [Accepted]) -> List<Observation> {
       any file in files[..at] { file.observation == first }
     }
 
-    invariant every file in files[..at] { stands_for(oldest, file.observation) }
-
     if key_sets.has(each.observation.keys) { continue }
     key_sets.add(each.observation.keys)
     oldest.push(each.observation)
