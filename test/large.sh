@@ -37,6 +37,8 @@ for day in 1 2; do
 done
 test "$(grep -c DNSKEY anchors)" = 95001
 
+cp state/state.json backup
+
 # An anchor file with 95,000 more keys, while a file that revokes the first 95,000 is waiting.
 { echo "seen 2021-01-03T00:00:00Z"; sed 's/^257/385/' keys; echo end; } > in/3.keys
 sed 's/^257 8/. IN DNSKEY 257 3 10/' keys >> anchors
@@ -46,6 +48,15 @@ test "$(grep -c ': revoked' outcomes)" = 95000
 test "$(grep -c ': adopted' outcomes)" = 95000
 test "$(grep -c DNSKEY anchors)" = 95001
 
+# The newest state accounts for all of those revocations, and the one from before them is refused.
+catch_up --query-interval 24h
+cp backup state/state.json
+status=0
+timeout 60 "$PROGRAM" --observations in --state state --anchors anchors --query-interval 24h \
+  2> refusal || status=$?
+test $status = 1
+grep -q 'the state is older than the anchor file' refusal
+
 # So many keys share every tag. So this starts afresh with the trusted ones, of which just one has
 # the tag 1034, and forgets that.
 { grep DNSKEY anchors | grep -v '; key 1034$'; echo '. IN DNSKEY 257 3 8 AAE='; } > records
@@ -54,7 +65,13 @@ rm -r state
 "$PROGRAM" --observations in --state state --anchors anchors --query-interval 24h --adopt \
   > outcomes 2>> log
 grep -Ev '; key 1034(:|$)' anchors > expected
-"$PROGRAM" --observations in --state state --anchors anchors --query-interval 24h --forget 1034 \
-  > outcomes 2>> log
-test "$(cat outcomes)" = 'key 1034: forgotten'
-cmp anchors expected
+cp anchors behind
+
+# The second time, it finds the anchor file as a kill would have left it.
+for _ in 1 2; do
+  cp behind anchors
+  "$PROGRAM" --observations in --state state --anchors anchors --query-interval 24h --forget 1034 \
+    > outcomes 2>> log
+  test "$(cat outcomes)" = 'key 1034: forgotten'
+  cmp anchors expected
+done
