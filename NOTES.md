@@ -48,10 +48,10 @@ None.
 - The files that are waiting are applied in order of time and then of name, and the anchor file is
   then written once. It's also put right at startup, and isn't touched if it's already right.
 - Files that arrive whole and oldest first give the same answer as if they'd been waiting at the start,
-  however fast they come. But the anchor file may be written along the way, and a file that comes
-  after another of the same time has been applied is late.
+  however fast they come. But the anchor file may be written along the way, and a file can be late if
+  another of the same time has been applied, or if it arrives in a burst with one that's rejected.
 - A file that arrives while the folder is being read holds up those that are no older, but only until
-  the folder is read again, which is at once. So no stream of whole files holds up a revocation.
+  the folder is read again, which is at once. So no stream of whole files delays a revocation longer.
 - If any of the waiting files of one time lacks a key, that key's wait restarts, whatever their names.
   All but the first of them are late.
 - An observation that's no newer than the newest one applied is late. It can revoke a key, or restart
