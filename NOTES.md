@@ -43,8 +43,9 @@ None.
 - Hold-downs are measured by the observations' own times, so one ends only at an observation, and a
   backlog counts in full. A gap of exactly the query interval is allowed.
 - A changed `--hold-down` applies to waits under way. A changed `--query-interval` applies to later gaps.
-- A revoked key is removed at an observation that lacks it, a hold-down after it was last listed. It
-  stays in the state forever.
+- A revoked key is shown as removed at the first new observation that lacks it a hold-down or more
+  after it was revoked, or after a new observation last listed it. A late revocation counts from its
+  own date, even if newer observations had listed the key. The key stays in the state forever.
 - The files that are waiting are applied in order of time and then of name, and the anchor file is
   then written once. It's also put right at startup, and isn't touched if it's already right.
 - Files that arrive whole and oldest first give the same answer as if they'd been waiting at the start,
