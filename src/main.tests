@@ -4,59 +4,20 @@ import io
 import sim
 import system { FileTime }
 import server/scenarios {
-  CommandResult, HostProcess, checkpoint, move_clock, power_loss, read_file, run_command,
-  start_command, wait, write_file,
+  CommandResult, HostProcess, move_clock, power_loss, read_file, run_command, start_command, wait,
+  write_file,
+}
+import ./end_to_end/machine {
+  add_line, adopt, adopt_keys, anchor_text, anchors, apply_day, arguments, daily_arguments, date,
+  day, drop_observation, expect_adoption, expect_forgotten, expect_not_forgotten, expect_refusal,
+  expect_too_old, forget, has_comment, key_a, key_a_revoked, key_b, key_c, key_c_revoked, key_d,
+  key_set, mentions, new_key, observe_day, observe_hourly, old_key, old_key_revoked, paths, record,
+  silence_alarm, start, start_daily, start_on_day_3, state_text, stop, write_records,
 }
 
-const paths = "--observations in --state state --anchors anchors"
-const arguments = "{paths} --query-interval 70m --hold-down 3h"
-
-const old_key = "257 8 AAE="
-const old_key_revoked = "385 8 AAE="
-const new_key = "257 8 AAI="
-
-fn on_machine(scene: fn()) {
+pub fn on_machine(scene: fn()) {
   files: List<(Str, [u8])> = [("in/README", "Not a key set."), ("anchors", "; The operator's own.")]
   scenarios.run(main, autostart: false, files: files, scene)
-}
-
-fn start() -> HostProcess {
-  process = start_command(arguments)
-  wait(1s)
-  process
-}
-
-fn stop(process: HostProcess) {
-  process.signal(:kill)
-  _ = process.wait_for_exit(1s)
-}
-
-fn date() -> Moment { Moment.from_ms(checkpoint().at) }
-
-// Returns the file's path.
-fn drop_observation(keys: [Str]) -> Text {
-  path = "in/{date().ms()}.keys"
-  write_file(path, "seen {date()}\n{keys.join("\n")}\nend\n")
-  path
-}
-
-fn observe_hourly(count: Int, keys: [Str]) {
-  for _ in 0..count {
-    _ = drop_observation(keys)
-    wait(1h + 1s)
-  }
-}
-
-// The keys in the anchor file's records, as an observation would list them.
-fn anchors() -> List<Text> {
-  text = read_file("anchors") else panic("the anchor file is gone")
-  text.lines().filter(line => not line.starts_with(";")).map(line => {
-    [".", "IN", "DNSKEY", flags, "3", algorithm, key, ..] = line.words().list() else {
-      panic("{line} isn't a record")
-    }
-
-    "{flags} {algorithm} {key}"
-  })
 }
 
 test "a key is rolled" with scenarios {
@@ -441,37 +402,6 @@ test "no links let the anchor file be the state or an observation" with scenario
   })
 }
 
-// The tests from here to the model's are about a backlog from 2020, with a hold-down of two days.
-const key_a = "257 15 AQEBAQEBAQEBAQEBAQEBAQEBAQEBAQEBAQEBAQEBAQE="
-const key_a_revoked = "385 15 AQEBAQEBAQEBAQEBAQEBAQEBAQEBAQEBAQEBAQEBAQE="
-const key_b = "257 15 AgICAgICAgICAgICAgICAgICAgICAgICAgICAgICAgI="  // Its tag is 9264.
-const key_c = "257 15 AwMDAwMDAwMDAwMDAwMDAwMDAwMDAwMDAwMDAwMDAwM="  // Its tag is 13376.
-const daily_arguments = "{paths} --query-interval 25h --hold-down 2d"
-
-fn day(number: Int) -> Moment { Moment.from_seconds(1_577_836_800) + 24h * number }
-
-fn key_set(seen: Moment, keys: [Str]) -> Text { "seen {seen}\n{keys.join("\n")}\nend\n" }
-
-fn start_daily() -> HostProcess {
-  process = start_command(daily_arguments)
-  wait(1s)
-  process
-}
-
-fn observe_day(number: Int, keys: [Str]) {
-  write_file("in/day{number}.keys", key_set(day(number), keys))
-  wait(1s)
-}
-
-// Afterward A is trusted, and B's wait would end on day 4.
-fn start_on_day_3() -> HostProcess {
-  process = start_daily()
-  for number in 0..=1 { observe_day(number, [key_a]) }
-  for number in 2..=3 { observe_day(number, [key_a, key_b]) }
-  expect anchors() == [key_a]
-  process
-}
-
 test "if the state is lost, it won't start until the operator chooses to start afresh"
     with scenarios {
   on_machine(() => {
@@ -656,8 +586,6 @@ test "a file waits for little over a minute from when it's found, whatever else 
   })
 }
 
-const key_c_revoked = "385 15 AwMDAwMDAwMDAwMDAwMDAwMDAwMDAwMDAwMDAwMDAwM="
-
 test "a key gets no trust ahead of an unfinished file that revokes it" with scenarios {
   on_machine(() => {
     adopt_keys([key_a])
@@ -681,35 +609,6 @@ test "a key gets no trust ahead of an unfinished file that revokes it" with scen
     expect anchors() == [key_a] and not process.stderr().contains(`to="valid"`)
   })
 }
-
-fn adopt() -> CommandResult { run_command("{daily_arguments} --adopt") }
-
-fn expect_adoption(lines: [Str]) {
-  result = adopt()
-  expect result.exit_code == 0 and result.stdout.lines() == lines
-}
-
-fn expect_refusal(reason: Str) {
-  files = (read_file("state/state.json"), read_file("anchors"))
-  result = adopt()
-  expect result.exit_code == 1 and result.stdout.is_empty() and result.stderr.contains(reason)
-  expect not result.stderr.contains("key changed state")
-  expect (read_file("state/state.json"), read_file("anchors")) == files
-}
-
-fn record(key: Str) -> Text {
-  ". IN DNSKEY {key.replace(" 15 ", " 3 15 ").replace(" 8 ", " 3 8 ")}"
-}
-
-fn anchor_text() -> Text { read_file("anchors") else panic("the anchor file is gone") }
-
-fn write_records(keys: [Str]) {
-  write_file("anchors", keys.map(key => "{record(key)}\n").join(""))
-}
-
-fn add_line(line: Str) { write_file("anchors", "{anchor_text()}{line}\n") }
-
-fn has_comment(comment: Str) -> Bool { anchor_text().contains("\n; {comment}\n") }
 
 test "adopted keys need no hold-down, and other keys still do" with scenarios {
   on_machine(() => {
@@ -1002,32 +901,6 @@ test "whatever fails, adopting is all or nothing, and the state comes first" wit
     expect (is_saved and is_written) or left_anchors == old_anchors
     if result.exit_code == 0 or not result.stdout.is_empty() { expect is_written }
   })
-}
-
-const key_d = "257 15 AgEAAQEBAQEBAQEBAQEBAQEBAQEBAQEBAQEBAQEBAQE="  // Its tag is A's, 5152.
-
-fn forget(tag: Int) -> CommandResult { run_command("{daily_arguments} --forget {tag}") }
-
-fn mentions(tag: Int) -> Bool { anchor_text().contains("; key {tag}") }
-
-// Returns the log.
-fn expect_forgotten(tag: Int) -> Text {
-  result = forget(tag)
-  expect result.exit_code == 0 and result.stdout == "key {tag}: forgotten\n" and not mentions(tag)
-  result.stderr
-}
-
-fn expect_not_forgotten(words: Str, exit_code: Int, reason: Str) {
-  files = (read_file("state/state.json"), read_file("anchors"), io.list("in"))
-  result = run_command("{daily_arguments} --forget {words}")
-  expect result.exit_code == exit_code and result.stdout.is_empty()
-  expect result.stderr.contains(reason) and not result.stderr.contains("key changed state")
-  expect (read_file("state/state.json"), read_file("anchors"), io.list("in")) == files
-}
-
-fn adopt_keys(keys: [Str]) {
-  write_records(keys)
-  expect adopt().exit_code == 0 and anchors().size == keys.size
 }
 
 test "a forgotten key leaves the anchor file, and stays out of it" with scenarios {
@@ -1325,26 +1198,6 @@ test "it can't be finished if no key is trusted, and nothing is promised" with s
   })
 }
 
-fn state_text() -> Text {
-  read_file("state/state.json") else panic("the state is gone")
-}
-
-fn apply_day(number: Int, keys: [Str]) {
-  observe_day(number, keys)
-  stop(start_daily())
-}
-
-fn expect_too_old(tag: Int) {
-  files = (state_text(), anchor_text(), io.list("in"))
-  for option in ["", " --adopt", " --forget 9264"] {
-    process = start_command("{daily_arguments}{option}")
-    expect process.wait_for_exit(1s) == 1 and process.stdout().is_empty()
-    expect process.stderr().contains("the state is older than the anchor file")
-    expect process.stderr().contains("key {tag}")
-    expect (state_text(), anchor_text(), io.list("in")) == files
-  }
-}
-
 test "a state from before a revocation is refused, until the operator starts afresh"
     with scenarios {
   on_machine(() => {
@@ -1383,8 +1236,6 @@ test "a state that's ahead isn't refused, even if a revoked key's tag has change
     expect start_daily().exit_code() is none and anchors() == [key_b, key_d]
   })
 }
-
-const silence_alarm = "error: ALARM: observations have stopped"
 
 fn start_hourly() -> HostProcess { start_command("{paths} --query-interval 1h --hold-down 2s") }
 
@@ -1488,6 +1339,7 @@ test "the alarm keeps time even if the query interval is a few seconds" with sce
 
 // What a generated file says about a key. A revocation ends its story, so it's the rarest.
 type Roll = Int where 0 <= it < 12
+
 type Hours = Int where 1 <= it <= 4
 
 type Action =
