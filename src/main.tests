@@ -8,11 +8,11 @@ import server/scenarios {
   write_file,
 }
 import ./end_to_end/machine {
-  add_line, adopt, adopt_keys, anchor_text, anchors, apply_day, arguments, daily_arguments, date,
-  day, drop_observation, expect_adoption, expect_forgotten, expect_not_forgotten, expect_refusal,
-  expect_too_old, forget, has_comment, key_a, key_a_revoked, key_b, key_c, key_c_revoked, key_d,
-  key_set, mentions, new_key, observe_day, observe_hourly, old_key, old_key_revoked, paths, record,
-  silence_alarm, start, start_daily, start_on_day_3, state_text, stop, write_records,
+  add_line, adopt, adopt_keys, anchor_text, anchors, apply_day, daily, date, day, drop_observation,
+  every_mode, expect_adoption, expect_forgotten, expect_refusal, forget, has_comment, hourly, key_a,
+  key_a_revoked, key_b, key_c, key_c_revoked, key_d, key_set, mentions, new_key, observe_day,
+  observe_hourly, old_key, old_key_revoked, paths, record, remove_first_line, silence_alarm, start,
+  start_on_day_3, state_text, stop, write_records,
 }
 
 pub fn on_machine(scene: fn()) {
@@ -22,7 +22,7 @@ pub fn on_machine(scene: fn()) {
 
 test "a key is rolled" with scenarios {
   on_machine(() => {
-    process = start()
+    process = start(hourly)
     observe_hourly(3, [old_key])
     expect read_file("anchors") == "; The operator's own."
     expect process.stderr().count("ALARM: no key is trusted") == 4
@@ -37,7 +37,7 @@ test "a key is rolled" with scenarios {
 
     observe_hourly(4, [new_key])
     stop(process)
-    _ = start()
+    _ = start(hourly)
     observe_hourly(5, [old_key, new_key])
     expect anchors() == [new_key]
   })
@@ -45,12 +45,12 @@ test "a key is rolled" with scenarios {
 
 test "a restart resumes a hold-down, and catches up on what came meanwhile" with scenarios {
   on_machine(() => {
-    first = start()
+    first = start(hourly)
     observe_hourly(2, [old_key])
     stop(first)
     observe_hourly(2, [old_key])
     expect anchors().is_empty()
-    _ = start()
+    _ = start(hourly)
     expect anchors() == [old_key]
   })
 }
@@ -58,12 +58,12 @@ test "a restart resumes a hold-down, and catches up on what came meanwhile" with
 test "however long it was stopped, it remembers what was trusted and what was revoked"
     with scenarios {
   on_machine(() => {
-    first = start()
+    first = start(hourly)
     observe_hourly(4, [old_key, new_key])
     observe_hourly(1, [old_key_revoked, new_key])
     stop(first)
     move_clock(24h * 366 * each(1, 11, 100))
-    _ = start()
+    _ = start(hourly)
     observe_hourly(5, [old_key])
     expect anchors() == [new_key]
   })
@@ -71,11 +71,11 @@ test "however long it was stopped, it remembers what was trusted and what was re
 
 test "a gap restarts a hold-down, even across a restart" with scenarios {
   on_machine(() => {
-    first = start()
+    first = start(hourly)
     observe_hourly(3, [old_key])
     stop(first)
     wait(11m)
-    second = start()
+    second = start(hourly)
     observe_hourly(3, [old_key])
     expect anchors().is_empty() and second.stderr().contains("exceeded the query interval")
     observe_hourly(1, [old_key])
@@ -85,11 +85,11 @@ test "a gap restarts a hold-down, even across a restart" with scenarios {
 
 test "a changed hold-down applies to a wait that's under way" with scenarios {
   on_machine(() => {
-    first = start()
+    first = start(hourly)
     observe_hourly(2, [old_key])
     stop(first)
     hours = each(2, 5)
-    _ = start_command(arguments.replace("3h", "{hours}h"))
+    _ = start_command(hourly.replace("3h", "{hours}h"))
     observe_hourly(hours - 2, [old_key])
     expect anchors().is_empty()
     observe_hourly(1, [old_key])
@@ -99,11 +99,11 @@ test "a changed hold-down applies to a wait that's under way" with scenarios {
 
 test "a changed query interval applies only to later gaps" with scenarios {
   on_machine(() => {
-    first = start()
+    first = start(hourly)
     observe_hourly(3, [old_key])
     stop(first)
     (interval, is_trusted) = each(("61m", true), ("59m", false))
-    _ = start_command(arguments.replace("70m", interval))
+    _ = start_command(hourly.replace("70m", interval))
     observe_hourly(1, [old_key])
     expect anchors().has(old_key) == is_trusted
   })
@@ -112,10 +112,10 @@ test "a changed query interval applies only to later gaps" with scenarios {
 test "the anchor file is for the zone that was named, and no other zone gets its keys"
     with scenarios {
   on_machine(() => {
-    process = start_command("{arguments} --zone example.")
+    process = start_command("{hourly} --zone example.")
     observe_hourly(4, [old_key])
     stop(process)
-    expect run_command(arguments).exit_code == 1
+    expect run_command(hourly).exit_code == 1
     expect (read_file("anchors") else "").ends_with(
       "\nexample. IN DNSKEY 257 3 8 AAE= ; key 1034\n"
     )
@@ -124,7 +124,7 @@ test "the anchor file is for the zone that was named, and no other zone gets its
 
 test "a clock that's set back restarts a wait, and brings no revoked key back" with scenarios {
   on_machine(() => {
-    _ = start()
+    _ = start(hourly)
     observe_hourly(3, [old_key_revoked, new_key])
     move_clock(-24h)
     observe_hourly(3, [old_key, new_key])
@@ -138,14 +138,14 @@ test "a key that's revoked in the same backlog never reaches the anchor file" wi
   on_machine(() => {
     observe_hourly(4, [old_key])
     observe_hourly(1, [old_key_revoked])
-    expect start().stderr().contains("ALARM: no key is trusted")
+    expect start(hourly).stderr().contains("ALARM: no key is trusted")
     expect anchors().is_empty()
   })
 }
 
 test "an abandoned file is set aside without another event" with scenarios {
   on_machine(() => {
-    process = start()
+    process = start(hourly)
     observe_hourly(1, [old_key])
     write_file("in/half.keys", "seen {date()}\n")
     wait(50s)
@@ -158,7 +158,7 @@ test "an abandoned file is set aside without another event" with scenarios {
 
 test "a hold-down doesn't end ahead of a half-written file that may lack the key" with scenarios {
   on_machine(() => {
-    _ = start()
+    _ = start(hourly)
     observe_hourly(3, [old_key])
     half = "seen {date() - 1m}\n"
     write_file("in/half.keys", half)
@@ -176,7 +176,7 @@ test "a hold-down doesn't end ahead of a half-written file that may lack the key
 
 test "a file that's never finished holds up a revocation for little over a minute" with scenarios {
   on_machine(() => {
-    _ = start()
+    _ = start(hourly)
     observe_hourly(4, [old_key, new_key])
     write_file("in/half.keys", "")
     _ = drop_observation([old_key_revoked, new_key])
@@ -192,7 +192,7 @@ test "a file that's never finished holds up a revocation for little over a minut
 test "whatever fails, the anchors never get ahead of the state, and nothing is lost"
     with scenarios {
   on_machine(() => {
-    first = start()
+    first = start(hourly)
     observe_hourly(1, [old_key])
     observe_hourly(3, [old_key, new_key])
     stop(first)
@@ -202,13 +202,13 @@ test "whatever fails, the anchors never get ahead of the state, and nothing is l
     _ = drop_observation([old_key, new_key])
     wait(1m)
     _ = drop_observation([old_key_revoked, new_key])
-    simulate(() => stop(start()))
+    simulate(() => stop(start(hourly)))
     if anchors() != [old_key] {
       expect anchors() == [new_key]
       expect (read_file("state/state.json") else "").contains("revoked")
     }
 
-    _ = start()
+    _ = start(hourly)
     expect anchors() == [new_key]
     observe_hourly(5, [old_key, new_key])
     expect anchors() == [new_key]
@@ -220,8 +220,8 @@ test "whatever fails, a rejected file restarts the hold-down" with scenarios {
     observe_hourly(2, [old_key])
     write_file("in/bad.keys", "nonsense\nend")
     observe_hourly(2, [old_key])
-    simulate(() => stop(start()))
-    _ = start()
+    simulate(() => stop(start(hourly)))
+    _ = start(hourly)
     observe_hourly(3, [old_key])
     expect anchors().is_empty()
     observe_hourly(1, [old_key])
@@ -233,10 +233,10 @@ test "whatever fails, a revocation that's dated ahead is saved before its file i
     with scenarios {
   on_machine(() => {
     observe_hourly(4, [old_key, new_key])
-    stop(start())
-    write_file("in/ahead.keys", "seen {date() + 24h}\n{old_key_revoked}\n{new_key}\nend\n")
-    simulate(() => stop(start()))
-    _ = start()
+    stop(start(hourly))
+    write_file("in/ahead.keys", key_set(date() + 24h, [old_key_revoked, new_key]))
+    simulate(() => stop(start(hourly)))
+    _ = start(hourly)
     expect anchors() == [new_key]
   })
 }
@@ -249,7 +249,7 @@ test "an observation that arrives at any point of a round is taken" with scenari
       operation,
       1m,
       () => {
-        process = start()
+        process = start(hourly)
         wait(5s)  // This ends before the recheck, which would make up for a missed event.
         stop(process)
       },
@@ -264,7 +264,7 @@ test "an observation that arrives at any point of a round is taken" with scenari
 
 test "it stops if the empty folder is removed and made again" with scenarios {
   on_machine(() => {
-    process = start()
+    process = start(hourly)
     observe_hourly(4, [old_key, new_key])
     io.remove("in/README")
     wait(1s)
@@ -272,7 +272,7 @@ test "it stops if the empty folder is removed and made again" with scenarios {
     io.make_folders("in")
     _ = drop_observation([old_key_revoked, new_key])
     expect process.wait_for_exit(1m) == 1
-    _ = start()
+    _ = start(hourly)
     expect anchors() == [new_key]
   })
 }
@@ -306,22 +306,22 @@ test "however the folder is replaced, it soon stops, and a restart misses nothin
     io.make_folders("spool")
     io.rename("in", "spool/keys")
     file_details.make_symlink("spool/keys", "in")
-    process = start()
+    process = start(hourly)
     wait(each(0s, 9s, 1h))
     expect process.exit_code() is none
 
     replace_inbox(each(Replacement.all))
-    io.save("in/last.keys", "seen {date()}\n{old_key_revoked}\n{new_key}\nend\n")
+    io.save("in/last.keys", key_set(date(), [old_key_revoked, new_key]))
     expect process.wait_for_exit(11s) == 1
-    _ = start()
+    _ = start(hourly)
     expect anchors() == [new_key]
   })
 }
 
 test "a second copy refuses to start, and the first carries on" with scenarios {
   on_machine(() => {
-    _ = start()
-    expect run_command(arguments)
+    _ = start(hourly)
+    expect run_command(hourly)
       == CommandResult { exit_code: 1, stderr: "holddown: another holddown is using state\n" }
     observe_hourly(4, [old_key])
     expect anchors() == [old_key]
@@ -332,7 +332,7 @@ test "it won't start on a damaged state, and touches nothing" with scenarios {
   on_machine(() => {
     write_file("state/state.json", "[")
     path = drop_observation([old_key])
-    result = run_command(arguments)
+    result = run_command(hourly)
     expect result.exit_code == 1 and result.stderr.contains("is damaged")
     expect read_file("state/state.json") == "[" and read_file(path) is not none
   })
@@ -342,11 +342,11 @@ test "if a file can't be set aside, it says why and stops, with the revocations 
     with scenarios {
   on_machine(() => {
     observe_hourly(4, [old_key, new_key])
-    stop(start())
+    stop(start(hourly))
     write_file("in/rejected", "Not a folder.")
     write_file("in/bad.keys", "nonsense\nend")
     _ = drop_observation([old_key_revoked, new_key])
-    result = run_command(arguments)
+    result = run_command(hourly)
     expect result.exit_code == 1 and result.stderr.contains("in/rejected")
     expect anchors() == [new_key]
   })
@@ -358,14 +358,14 @@ test "a wrong command line is refused" with scenarios {
       (paths, "--query-interval"),
       ("{paths} --query-interval 0s", "longer than 0s"),
       ("{paths} --query-interval 1h --hold-down -1h", "has to be a length of time"),
-      ("{arguments} --zone example", "ends with a dot"),
+      ("{hourly} --zone example", "ends with a dot"),
     ] {
       result = run_command(wrong)
       expect result.exit_code == 2 and result.stderr.contains(message)
     }
 
     for anchor_path in ["in/root.keys", "state/state.json"] {
-      result = run_command(arguments.replace("--anchors anchors", "--anchors {anchor_path}"))
+      result = run_command(hourly.replace("--anchors anchors", "--anchors {anchor_path}"))
       expect result.exit_code == 2 and result.stderr.contains("--anchors can't be")
     }
   })
@@ -375,14 +375,14 @@ test "an anchor file that's a link to the state is refused on the first start" w
   on_machine(() => {
     io.remove("anchors")
     file_details.make_symlink("state/state.json", "anchors")
-    expect start().exit_code() == 2
+    expect start(hourly).exit_code() == 2
   })
 }
 
 test "no links let the anchor file be the state or an observation" with scenarios {
   on_machine(() => {
     io.remove("anchors")
-    if each(false, true) { stop(start()) }
+    if each(false, true) { stop(start(hourly)) }
 
     links: List<(Path, Path)> = match each(0..5) {
       0 => [("anchors", "state/state.json")]
@@ -397,7 +397,7 @@ test "no links let the anchor file be the state or an observation" with scenario
     }
 
     for (at, target) in links { file_details.make_symlink(target, at) }
-    process = start()
+    process = start(hourly)
     expect process.exit_code() == 2 and process.stderr().contains("--anchors can't be")
   })
 }
@@ -409,12 +409,12 @@ test "if the state is lost, it won't start until the operator chooses to start a
     observe_day(4, [key_a, key_b])
     observe_day(5, [key_a_revoked, key_b])
     stop(first)
-    written = read_file("anchors") else panic("the anchor file is gone")
+    written = anchor_text()
     io.remove_tree("state")
     for number in 6..=8 { observe_day(number, [key_a, key_b]) }
 
     for _ in 0..2 {
-      refused = start_daily()
+      refused = start(daily)
       expect refused.exit_code() == 1
       for words in ["is missing", "; Written by holddown", "afresh", "forgets every revocation"] {
         expect refused.stderr().contains(words)
@@ -425,8 +425,8 @@ test "if the state is lost, it won't start until the operator chooses to start a
       expect read_file("anchors") == written and anchors() == [key_b]
     }
 
-    write_file("anchors", written.lines()[1..].join("\n"))
-    log = start_daily().stderr()
+    remove_first_line()
+    log = start(daily).stderr()
     expect log.contains("warn: there's no saved state") and log.contains("--adopt")
     expect anchors() == [key_a, key_b]
   })
@@ -444,7 +444,7 @@ test "a revocation counts if its file's only fault is a date that's too far ahea
     observe_day(5, [key_a, key_b])
     expect not first.stderr().contains("late observation") and anchors() == [key_b]
     stop(first)
-    _ = start_daily()
+    _ = start(daily)
     expect anchors() == [key_b]
   })
 }
@@ -468,7 +468,7 @@ test "a key is trusted only if all the waiting files of that time have it" with 
       write_file("in/{name}.keys", key_set(day(4), keys))
     }
 
-    is_restarted = start_daily().stderr().contains("hold-down restarted key=9264")
+    is_restarted = start(daily).stderr().contains("hold-down restarted key=9264")
     if lacking == "neither" {
       expect anchors() == [key_a, key_b] and not is_restarted
     } else {
@@ -521,7 +521,7 @@ test "however a file arrives, it gives no trust ahead of a half-written one that
     seen = each(day(3) + 12h, day(4))
     write_file("in/half.keys", without_end(seen, [key_a]))
     move_in("moved.keys", key_set(day(4), [key_a, key_b]), date() + each(-1h, -59s, 0s, 1h))
-    if is_stopped { _ = start_daily() }
+    if is_stopped { _ = start(daily) }
     wait(50s)
     expect read_file("in/moved.keys") is not none
 
@@ -589,7 +589,7 @@ test "a file waits for little over a minute from when it's found, whatever else 
 test "a key gets no trust ahead of an unfinished file that revokes it" with scenarios {
   on_machine(() => {
     adopt_keys([key_a])
-    process = start_daily()
+    process = start(daily)
     for number in 0..=1 { observe_day(number, [key_a, key_c]) }
     noon = day(1) + 12h
     write_file("in/slow.keys", "seen {noon}\n")
@@ -627,7 +627,7 @@ test "adopted keys need no hold-down, and other keys still do" with scenarios {
     expect_adoption(["key 5152: trusted already", "key 9264: trusted already"])
     expect io.stat("anchors") == written
 
-    process = start_daily()
+    process = start(daily)
     for number in 0..=1 { observe_day(number, [key_a, key_c]) }
     expect anchors() == [key_a, key_b]
     observe_day(2, [key_a, key_c])
@@ -636,11 +636,11 @@ test "adopted keys need no hold-down, and other keys still do" with scenarios {
     expect has_comment("key 13376: valid") and not process.stderr().contains("no key is trusted")
 
     // A running copy and a lost state stop an adoption, as they stop a start.
-    expect_refusal("another holddown is using state")
+    expect_refusal("--adopt", "another holddown is using state")
     stop(process)
     io.remove_tree("state")
-    expect_refusal("the state is missing")
-    write_file("anchors", anchor_text().lines()[1..].join("\n"))
+    expect_refusal("--adopt", "the state is missing")
+    remove_first_line()
     expect_adoption(["key 5152: adopted", "key 9264: adopted", "key 13376: adopted"])
   })
 }
@@ -649,7 +649,7 @@ test "an adopted key is revoked like any other" with scenarios {
   on_machine(() => {
     write_records([key_a, key_b])
     expect_adoption(["key 5152: adopted", "key 9264: adopted"])
-    _ = start_daily()
+    _ = start(daily)
     observe_day(0, [key_a_revoked, key_b])
     expect anchors() == [key_b] and has_comment("key 5152: revoked")
     for number in 1..=4 { observe_day(number, [key_a, key_b]) }
@@ -663,7 +663,7 @@ test "a key that the anchor file revokes or marks as pending isn't adopted" with
     expect_adoption(["key 5152: revoked", "key 9264: adopted", "key 13376: not adopted"])
     expect anchors() == [key_b]
 
-    _ = start_daily()
+    _ = start(daily)
     for number in 0..=1 { observe_day(number, [key_a, key_b, key_c]) }
     expect anchors() == [key_b]
     observe_day(2, [key_a, key_b, key_c])
@@ -675,7 +675,7 @@ test "a key that's added by hand is adopted and logged, and another goes on wait
     with scenarios {
   on_machine(() => {
     io.remove("anchors")
-    process = start_daily()
+    process = start(daily)
     for number in 0..=1 { observe_day(number, [key_a]) }
     observe_day(2, [key_a, key_b])
     observe_day(3, [key_a, key_b, key_c])
@@ -690,7 +690,7 @@ test "a key that's added by hand is adopted and logged, and another goes on wait
     )
     expect has_comment("key 9264: add_pending since {day(2)}")
 
-    _ = start_daily()
+    _ = start(daily)
     observe_day(4, [key_a, key_b, key_c])
     expect anchors() == [key_a, key_b, key_c]
     expect has_comment("key 13376: valid (adopted)") and anchor_text().count("(adopted)") == 1
@@ -700,13 +700,13 @@ test "a key that's added by hand is adopted and logged, and another goes on wait
 test "a revoked key that the anchor file still lists isn't adopted" with scenarios {
   on_machine(() => {
     io.remove("anchors")
-    process = start_daily()
+    process = start(daily)
     for number in 0..=2 { observe_day(number, [key_a]) }
     observe_day(3, [key_a_revoked])
     stop(process)
     expect anchors() == [key_a]
 
-    expect_refusal("no key would be trusted")
+    expect_refusal("--adopt", "no key would be trusted")
     add_line(record(key_b))
     expect_adoption(["key 5152: revoked", "key 9264: adopted"])
     expect anchors() == [key_b]
@@ -720,7 +720,7 @@ test "a key that a waiting file would revoke isn't adopted, and the file stays" 
     expect_adoption(["key 5152: revoked", "key 9264: adopted"])
     expect anchors() == [key_b] and read_file("in/day0.keys") is not none
 
-    log = start_daily().stderr()
+    log = start(daily).stderr()
     expect log.contains("info: observation") and not log.contains("late observation")
     expect read_file("in/day0.keys") is none and anchors() == [key_b]
   })
@@ -737,18 +737,18 @@ test "one bad line stops an adoption" with scenarios {
         ". IN DNSKEY 257 3 15 !",
       )
     )
-    expect_refusal(`holddown: "anchors": line 2: `)
+    expect_refusal("--adopt", `holddown: "anchors": line 2: `)
     expect read_file("state/state.json") is none
   })
 }
 
 test "there's no adoption without an anchor file that gives a trusted key" with scenarios {
   on_machine(() => {
-    expect_refusal("no key would be trusted")
+    expect_refusal("--adopt", "no key would be trusted")
     write_records([key_a_revoked, "{key_c} ; ADDPEND"])
-    expect_refusal("no key would be trusted")
+    expect_refusal("--adopt", "no key would be trusted")
     io.remove("anchors")
-    expect_refusal("no such file")
+    expect_refusal("--adopt", "no such file")
   })
 }
 
@@ -758,7 +758,7 @@ test "an anchor file that can't be read stops an adoption, even if keys are trus
     stop(start_on_day_3())
     add_line(record(key_c))
     file_details.chmod("anchors", 0o200)
-    expect_refusal("denied")
+    expect_refusal("--adopt", "denied")
   })
 }
 
@@ -808,7 +808,7 @@ test "there's no adoption if the only trusted key is unlisted, and about to be r
     stop(start_on_day_3())
     write_records([])
     observe_day(4, [key_a_revoked, key_b])
-    expect_refusal("no key would be trusted")
+    expect_refusal("--adopt", "no key would be trusted")
   })
 }
 
@@ -817,7 +817,7 @@ test "adopting doesn't end a silence" with scenarios {
     stop(start_on_day_3())
     add_line(record(key_c))
     expect_adoption(["key 5152: trusted already", "key 13376: adopted"])
-    expect start_daily().stderr().contains("{silence_alarm} latest_observation={day(3)}")
+    expect start(daily).stderr().contains("{silence_alarm} latest_observation={day(3)}")
   })
 }
 
@@ -826,7 +826,7 @@ test "without --adopt, nothing is adopted" with scenarios {
     write_records([key_c])
     stop(start_on_day_3())
     add_line(record(key_c))
-    _ = start_daily()
+    _ = start(daily)
     expect anchors() == [key_a]
   })
 }
@@ -835,9 +835,9 @@ test "whatever stops a start stops adopting and forgetting in the same way" with
   on_machine(() => {
     stop(start_on_day_3())
     add_line(record(key_c))
-    var options: Text = daily_arguments
+    var options: Text = daily
     match each(0..8) {
-      0 => _ = start_daily()
+      0 => _ = start(daily)
       1 => io.remove_tree("state")
       2 => write_file("state/state.json", "[")
       3 => options.add(" --zone example.")
@@ -857,7 +857,7 @@ test "whatever stops a start stops adopting and forgetting in the same way" with
 test "a start or a second adoption can't get in at any point of an adoption" with scenarios {
   on_machine(() => {
     write_records([key_a, key_b])
-    rival = each(daily_arguments, "{daily_arguments} --adopt")
+    rival = each(daily, "{daily} --adopt")
     operation = each(1..=80)
     (first, second) = sim.pause_at_file_operation(
       operation,
@@ -888,7 +888,7 @@ test "whatever fails, adopting is all or nothing, and the state comes first" wit
 
     // A normal start finishes an adoption that was saved, and doing it again finishes any.
     if left_state != old_state and each(false, true) {
-      stop(start_daily())
+      stop(start(daily))
     } else {
       expect adopt().exit_code == 0
     }
@@ -910,9 +910,9 @@ test "a forgotten key leaves the anchor file, and stays out of it" with scenario
       `key changed state key=9264 from="valid" to="start" reason="the operator forgot it"`
     )
     expect anchors() == [key_a] and has_comment("key 5152: valid (adopted)")
-    expect_not_forgotten("9264", 1, "holddown: can't forget key 9264: no key has that tag\n")
+    expect_refusal("--forget 9264", "holddown: can't forget key 9264: no key has that tag\n")
 
-    _ = start_daily()
+    _ = start(daily)
     for number in 0..=3 { observe_day(number, [key_a]) }
     expect anchors() == [key_a] and not mentions(9264)
   })
@@ -921,12 +921,12 @@ test "a forgotten key leaves the anchor file, and stays out of it" with scenario
 test "a forgotten key that's still published is followed afresh" with scenarios {
   on_machine(() => {
     adopt_keys([key_a, key_b])
-    process = start_daily()
+    process = start(daily)
     for number in 0..=2 { observe_day(number, [key_a, key_b]) }
     stop(process)
     _ = expect_forgotten(9264)
 
-    _ = start_daily()
+    _ = start(daily)
     for number in 3..=4 {
       observe_day(number, [key_a, key_b])
       expect anchors() == [key_a] and has_comment("key 9264: add_pending since {day(3)}")
@@ -940,7 +940,7 @@ test "a forgotten key that's still published is followed afresh" with scenarios 
 test "a missing key is forgotten, and another goes on waiting" with scenarios {
   on_machine(() => {
     io.remove("anchors")
-    process = start_daily()
+    process = start(daily)
     for number in 0..=2 { observe_day(number, [key_a, key_b]) }
     observe_day(3, [key_a, key_c])
     stop(process)
@@ -948,7 +948,7 @@ test "a missing key is forgotten, and another goes on waiting" with scenarios {
     _ = expect_forgotten(9264)
     expect anchors() == [key_a] and has_comment("key 13376: add_pending since {day(3)}")
 
-    _ = start_daily()
+    _ = start(daily)
     for number in 4..=5 { observe_day(number, [key_a, key_c]) }
     expect anchors() == [key_a, key_c]
   })
@@ -957,7 +957,7 @@ test "a missing key is forgotten, and another goes on waiting" with scenarios {
 test "a waiting key is forgotten, and a waiting file begins its new hold-down" with scenarios {
   on_machine(() => {
     io.remove("anchors")
-    process = start_daily()
+    process = start(daily)
     for number in 0..=2 { observe_day(number, [key_a]) }
     for number in 3..=4 { observe_day(number, [key_a, key_c]) }
     stop(process)
@@ -965,7 +965,7 @@ test "a waiting key is forgotten, and a waiting file begins its new hold-down" w
     expect expect_forgotten(13376).contains(`key changed state key=13376 from="add_pending"`)
     expect read_file("in/day5.keys") is not none
 
-    expect not start_daily().stderr().contains("late observation")
+    expect not start(daily).stderr().contains("late observation")
     expect has_comment("key 13376: add_pending since {day(5)}")
     observe_day(6, [key_a, key_c])
     expect anchors() == [key_a]
@@ -987,14 +987,14 @@ test "a shared or unknown tag, a wrong command line or a running copy stops forg
     with scenarios {
   on_machine(() => {
     adopt_keys([key_a, key_b, key_d])
-    expect_not_forgotten("5152", 1, "two keys have that tag")
-    for tag in ["0", "1", "65535"] { expect_not_forgotten(tag, 1, "no key has that tag") }
+    expect_refusal("--forget 5152", "two keys have that tag")
+    for tag in ["0", "1", "65535"] { expect_refusal("--forget {tag}", "no key has that tag") }
     for words in ["x", "65536", "-1", "9264.0", "9264 --adopt"] {
-      expect_not_forgotten(words, 2, "--forget")
+      expect_refusal("--forget {words}", "--forget", exit_code: 2)
     }
 
-    _ = start_daily()
-    expect_not_forgotten("9264", 1, "another holddown is using state")
+    _ = start(daily)
+    expect_refusal("--forget 9264", "another holddown is using state")
     expect anchors() == [key_a, key_b, key_d]
   })
 }
@@ -1002,7 +1002,7 @@ test "a shared or unknown tag, a wrong command line or a running copy stops forg
 test "giving --forget twice is a wrong command line" with scenarios {
   on_machine(() => {
     adopt_keys([key_a, key_b, key_c])
-    expect_not_forgotten("9264 --forget {each(13376, 9264)}", 2, "--forget")
+    expect_refusal("--forget 9264 --forget {each(13376, 9264)}", "--forget", exit_code: 2)
   })
 }
 
@@ -1018,7 +1018,7 @@ test "however the tags are given, success leaves nothing about any of them" with
     }
 
     before = (state_text(), anchor_text())
-    result = run_command("{daily_arguments} --zone . {words}")
+    result = run_command("{daily} --zone . {words}")
     if result.exit_code == 0 {
       expect not tags.any(tag => mentions(tag))
     } else {
@@ -1030,16 +1030,16 @@ test "however the tags are given, success leaves nothing about any of them" with
 test "a revoked key that's forgotten loses its comment, and is never trusted again" with scenarios {
   on_machine(() => {
     adopt_keys([key_a, key_b])
-    process = start_daily()
+    process = start(daily)
     observe_day(0, [key_a_revoked, key_b])
     observe_day(each(1, 2), [key_b])  // On day 2, it's removed.
     stop(process)
     expect expect_forgotten(5152).contains("it can never be trusted again")
-    expect_not_forgotten("5152", 1, "no key has that tag")
+    expect_refusal("--forget 5152", "no key has that tag")
 
     add_line(record(key_a))
     expect_adoption(["key 9264: trusted already", "key 5152: revoked"])
-    _ = start_daily()
+    _ = start(daily)
     observe_day(3, [key_b])
     expect not mentions(5152)
     for number in 4..=8 { observe_day(number, [key_a, key_b]) }
@@ -1057,7 +1057,7 @@ test "a forgotten key's waiting revocation still counts" with scenarios {
       expect_adoption(["key 9264: trusted already", "key 5152: revoked"])
     }
 
-    _ = start_daily()
+    _ = start(daily)
     for number in 1..=4 { observe_day(number, [key_a, key_b]) }
     expect anchors() == [key_b] and has_comment("key 5152: revoked")
   })
@@ -1065,12 +1065,12 @@ test "a forgotten key's waiting revocation still counts" with scenarios {
 
 test "nothing is forgotten if no key would be trusted" with scenarios {
   on_machine(() => {
-    expect_not_forgotten("5152", 1, "no key has that tag")
+    expect_refusal("--forget 5152", "no key has that tag")
     stop(start_on_day_3())
-    expect_not_forgotten("5152", 1, "no key would be trusted")
+    expect_refusal("--forget 5152", "no key would be trusted")
     observe_day(4, [key_a_revoked, key_c])
-    stop(start_daily())
-    for tag in ["5152", "13376"] { expect_not_forgotten(tag, 1, "no key would be trusted") }
+    stop(start(daily))
+    for tag in ["5152", "13376"] { expect_refusal("--forget {tag}", "no key would be trusted") }
   })
 }
 
@@ -1087,7 +1087,7 @@ test "forgetting restarts no other wait, touches no waiting file, and doesn't en
     expect io.list("in") == waiting
 
     io.remove("in/other.keys")
-    expect start_daily().stderr().contains("{silence_alarm} latest_observation={day(3)}")
+    expect start(daily).stderr().contains("{silence_alarm} latest_observation={day(3)}")
   })
 }
 
@@ -1096,7 +1096,7 @@ test "a missing anchor file is written again, and one that can't be read stops f
   on_machine(() => {
     stop(start_on_day_3())
     file_details.chmod("anchors", 0o200)
-    expect_not_forgotten("9264", 1, "denied")
+    expect_refusal("--forget 9264", "denied")
     io.remove("anchors")
     _ = expect_forgotten(9264)
     expect anchors() == [key_a]
@@ -1106,7 +1106,7 @@ test "a missing anchor file is written again, and one that can't be read stops f
 test "of two keys that are forgotten at once, one stays trusted" with scenarios {
   on_machine(() => {
     adopt_keys([key_a, key_b])
-    rival = each(daily_arguments, "{daily_arguments} --adopt", "{daily_arguments} --forget 5152")
+    rival = each(daily, "{daily} --adopt", "{daily} --forget 5152")
     operation = each(1..=80)
     (first, second) = sim.pause_at_file_operation(
       operation,
@@ -1126,7 +1126,7 @@ test "of two keys that are forgotten at once, one stays trusted" with scenarios 
     expect first.exit_code == if is_beaten { 1 } else { 0 }
     expect anchors() == [if is_beaten { key_b } else { key_a }]
     left = anchor_text()
-    _ = start_daily()
+    _ = start(daily)
     expect anchor_text() == left
   })
 }
@@ -1149,7 +1149,7 @@ test "whatever fails, forgetting is all or nothing, and the state comes first" w
       if left_anchors == old_anchors and each(true, false) {
         _ = expect_forgotten(13376)
       } else {
-        stop(start_daily())
+        stop(start(daily))
       }
 
       expect read_file("state/state.json") == left_state
@@ -1171,7 +1171,7 @@ test "a forget that was killed is finished by running it again" with scenarios {
     write_file("anchors", behind)
     _ = expect_forgotten(9264)
     expect anchors() == [key_a]
-    expect_not_forgotten("9264", 1, "no key has that tag")
+    expect_refusal("--forget 9264", "no key has that tag")
   })
 }
 
@@ -1182,7 +1182,7 @@ test "a key whose tag changed just before a kill isn't taken to have been forgot
     behind = anchor_text()
     apply_day(0, [key_a, key_b.replace("257", "259")])
     write_file("anchors", behind)
-    expect_not_forgotten("9264", 1, "no key has that tag")
+    expect_refusal("--forget 9264", "no key has that tag")
     _ = expect_forgotten(9266)
     expect anchors() == [key_a]
   })
@@ -1193,10 +1193,13 @@ test "it can't be finished if no key is trusted, and nothing is promised" with s
     adopt_keys([key_a])
     apply_day(0, [key_a, key_c])
     apply_day(1, [key_a_revoked])
-    expect_not_forgotten("13376", 1, "no key would be trusted")
+    expect_refusal("--forget 13376", "no key would be trusted")
     expect not forget(13376).stderr.contains("normal start")
   })
 }
+
+const too_old =
+  "the state is older than the anchor file: state/state.json lacks the revocation of key 5152"
 
 test "a state from before a revocation is refused, until the operator starts afresh"
     with scenarios {
@@ -1206,10 +1209,10 @@ test "a state from before a revocation is refused, until the operator starts afr
     apply_day(0, [key_a_revoked, key_b])
     write_file("state/state.json", backup)
     observe_day(1, [key_b])
-    expect_too_old(5152)
+    for mode in every_mode { expect_refusal(mode, too_old) }
 
     io.remove_tree("state")
-    write_file("anchors", anchor_text().lines()[1..].join("\n"))
+    remove_first_line()
     expect_adoption(["key 9264: adopted"])
   })
 }
@@ -1222,7 +1225,7 @@ test "so is one in which the revoked key is waiting or unknown" with scenarios {
     apply_day(1, [key_a_revoked, key_b])
     if each(false, true) { apply_day(3, [key_b]) }  // It's then shown as removed.
     write_file("state/state.json", backup)
-    expect_too_old(5152)
+    for mode in every_mode { expect_refusal(mode, too_old) }
   })
 }
 
@@ -1233,11 +1236,11 @@ test "a state that's ahead isn't refused, even if a revoked key's tag has change
     behind = anchor_text()
     apply_day(1, [key_a.replace("257", "259"), key_b, key_d])
     write_file("anchors", behind)
-    expect start_daily().exit_code() is none and anchors() == [key_b, key_d]
+    expect start(daily).exit_code() is none and anchors() == [key_b, key_d]
   })
 }
 
-fn start_hourly() -> HostProcess { start_command("{paths} --query-interval 1h --hold-down 2s") }
+const one_hour_interval = "{paths} --query-interval 1h --hold-down 2s"
 
 fn silence_alarms(process: HostProcess) -> Int { process.stderr().count(silence_alarm) }
 
@@ -1253,7 +1256,7 @@ test "a silence raises an alarm once each query interval, and after a restart" w
       write_file("in/{age}.keys", key_set(newest - 1s * age, [key_a]))
     }
 
-    first = start_hourly()
+    first = start_command(one_hour_interval)
     wait_minutes(59)
     expect anchors() == [key_a] and silence_alarms(first) == 0
     files = (io.stat("state/state.json"), io.stat("anchors"))
@@ -1264,7 +1267,7 @@ test "a silence raises an alarm once each query interval, and after a restart" w
     expect silence_alarms(first) == 2 and (io.stat("state/state.json"), io.stat("anchors")) == files
 
     stop(first)
-    second = start_hourly()
+    second = start_command(one_hour_interval)
     wait(10s)
     expect silence_alarms(second) == 1
     _ = drop_observation([key_a])
@@ -1277,7 +1280,7 @@ test "a silence raises an alarm once each query interval, and after a restart" w
 test "with no observation yet, a silence is counted from the start" with scenarios {
   on_machine(() => {
     io.remove("anchors")
-    process = start_hourly()
+    process = start_command(one_hour_interval)
     wait_minutes(30)
     write_file("in/bad.keys", "nonsense\nend")
     wait_minutes(29)
@@ -1291,7 +1294,7 @@ test "nothing but a new observation quiets the alarm for silence" with scenarios
   on_machine(() => {
     seen = date()
     _ = drop_observation([key_a])
-    process = start_hourly()
+    process = start_command(one_hour_interval)
     wait_minutes(58)
     meanwhile = each(0..5)
     for _ in 0..7 {
@@ -1315,7 +1318,7 @@ test "there's no alarm for silence before the waiting files are dealt with" with
     stop(start_on_day_3())
     _ = drop_observation([key_a])
     if each(false, true) { write_file("in/half.keys", "") }
-    process = start_hourly()
+    process = start_command(one_hour_interval)
     for _ in 0..4 {
       wait(30s)
       if each(false, true) { write_file("in/half.keys", "") }
@@ -1417,7 +1420,7 @@ data Model { keys: List<ModelKey>, newest: Moment = Moment.epoch(), anchors: Lis
 fn Model.observe(edit self, seen: Moment, first: Roll, second: Roll) {
   is_late = seen <= @newest
   lines = [@keys[0].see(first, seen, is_late), @keys[1].see(second, seen, is_late)]
-  write_file("in/{date().ms()}.keys", "seen {seen}\n{lines.join("\n")}\nend\n")
+  write_file("in/{date().ms()}.keys", key_set(seen, lines))
   wait(1s)
 
   @newest = max(@newest, seen)
@@ -1427,7 +1430,7 @@ fn Model.observe(edit self, seen: Moment, first: Roll, second: Roll) {
 // The file is rejected, so only its revocations count.
 fn Model.observe_ahead(edit self, seen: Moment, first: Roll, second: Roll) {
   lines = [@keys[0].see(first, seen, is_late: true), @keys[1].see(second, seen, is_late: true)]
-  write_file("in/ahead.keys", "seen {seen}\n{lines.join("\n")}\nend\n")
+  write_file("in/ahead.keys", key_set(seen, lines))
   wait(1s)
 
   for edit key in @keys { key.streak.clear() }
@@ -1446,7 +1449,7 @@ fn Model.adopt(edit self, rolls: [Roll]) {
     }
   }
 
-  result = run_command("{arguments} --adopt")
+  result = run_command("{hourly} --adopt")
   if @keys.any(key => key.is_trusted()) {
     expect result.exit_code == 0 and result.stdout.lines().sorted().join("\n") == lines.join("\n")
   } else {
@@ -1459,7 +1462,7 @@ fn Model.adopt(edit self, rolls: [Roll]) {
 }
 
 fn Model.forget(edit self, at: Int) {
-  result = run_command("{arguments} --forget {1034 + at}")
+  result = run_command("{hourly} --forget {1034 + at}")
   if @keys[at].has_comment() and @keys[1 - at].is_trusted() {
     expect result.exit_code == 0 and result.stdout == "key {1034 + at}: forgotten\n"
     ModelKey { bytes, is_revoked, .. } = @keys[at]
@@ -1486,7 +1489,7 @@ test "the anchor file agrees with a plain model, whatever happens" (actions: Act
     with scenarios {
   on_machine(() => {
     var model = Model { keys: [ModelKey { bytes: "AAE=" }, ModelKey { bytes: "AAI=" }] }
-    var process = start()
+    var process = start(hourly)
 
     // The last action shows what was left of each wait, and which keys are still remembered.
     for action in actions + [:observe_for_hours(4, 0, 0)] {
@@ -1502,12 +1505,12 @@ test "the anchor file agrees with a plain model, whatever happens" (actions: Act
         :adopt(first, second) => {
           stop(process)
           model.adopt([first, second])
-          process = start()
+          process = start(hourly)
         }
         :forget(is_first) => {
           stop(process)
           model.forget(if is_first { 0 } else { 1 })
-          process = start()
+          process = start(hourly)
         }
         :drop_bad_file => {
           write_file("in/bad.keys", "nonsense\nend")
@@ -1517,11 +1520,11 @@ test "the anchor file agrees with a plain model, whatever happens" (actions: Act
         :miss_a_query => wait(1h)
         :restart => {
           stop(process)
-          process = start()
+          process = start(hourly)
         }
         :lose_power => {
           power_loss()
-          process = start()
+          process = start(hourly)
         }
       }
     }

@@ -5,27 +5,31 @@ import server/scenarios {
 }
 
 pub const paths = "--observations in --state state --anchors anchors"
-pub const arguments = "{paths} --query-interval 70m --hold-down 3h"
-pub const daily_arguments = "{paths} --query-interval 25h --hold-down 2d"
+
+// The options for observations that are made as the test runs, an hour apart.
+pub const hourly = "{paths} --query-interval 70m --hold-down 3h"
+
+// The options for observations that are dated by `day`, long before the machine's clock.
+pub const daily = "{paths} --query-interval 25h --hold-down 2d"
+
+// What to add to the options for a normal start, an adoption and forgetting.
+pub const every_mode = ["", "--adopt", "--forget 9264"]
+
+// Keys as an observation lists them. A has the tag 5152, B 9264, C 13376, and D the same as A.
 pub const old_key = "257 8 AAE="
+
 pub const old_key_revoked = "385 8 AAE="
 pub const new_key = "257 8 AAI="
 pub const key_a = "257 15 AQEBAQEBAQEBAQEBAQEBAQEBAQEBAQEBAQEBAQEBAQE="
 pub const key_a_revoked = "385 15 AQEBAQEBAQEBAQEBAQEBAQEBAQEBAQEBAQEBAQEBAQE="
-pub const key_b = "257 15 AgICAgICAgICAgICAgICAgICAgICAgICAgICAgICAgI="  // Its tag is 9264.
-pub const key_c = "257 15 AwMDAwMDAwMDAwMDAwMDAwMDAwMDAwMDAwMDAwMDAwM="  // Its tag is 13376.
+pub const key_b = "257 15 AgICAgICAgICAgICAgICAgICAgICAgICAgICAgICAgI="
+pub const key_c = "257 15 AwMDAwMDAwMDAwMDAwMDAwMDAwMDAwMDAwMDAwMDAwM="
 pub const key_c_revoked = "385 15 AwMDAwMDAwMDAwMDAwMDAwMDAwMDAwMDAwMDAwMDAwM="
-pub const key_d = "257 15 AgEAAQEBAQEBAQEBAQEBAQEBAQEBAQEBAQEBAQEBAQE="  // Its tag is A's, 5152.
+pub const key_d = "257 15 AgEAAQEBAQEBAQEBAQEBAQEBAQEBAQEBAQEBAQEBAQE="
 pub const silence_alarm = "error: ALARM: observations have stopped"
 
-pub fn start() -> HostProcess {
-  process = start_command(arguments)
-  wait(1s)
-  process
-}
-
-pub fn start_daily() -> HostProcess {
-  process = start_command(daily_arguments)
+pub fn start(options: Str) -> HostProcess {
+  process = start_command(options)
   wait(1s)
   process
 }
@@ -44,7 +48,7 @@ pub fn key_set(seen: Moment, keys: [Str]) -> Text { "seen {seen}\n{keys.join("\n
 // Returns the file's path.
 pub fn drop_observation(keys: [Str]) -> Text {
   path = "in/{date().ms()}.keys"
-  write_file(path, "seen {date()}\n{keys.join("\n")}\nend\n")
+  write_file(path, key_set(date(), keys))
   path
 }
 
@@ -62,12 +66,12 @@ pub fn observe_day(number: Int, keys: [Str]) {
 
 pub fn apply_day(number: Int, keys: [Str]) {
   observe_day(number, keys)
-  stop(start_daily())
+  stop(start(daily))
 }
 
 // Afterward A is trusted, and B's wait would end on day 4.
 pub fn start_on_day_3() -> HostProcess {
-  process = start_daily()
+  process = start(daily)
   for number in 0..=1 { observe_day(number, [key_a]) }
   for number in 2..=3 { observe_day(number, [key_a, key_b]) }
   expect anchors() == [key_a]
@@ -82,8 +86,7 @@ pub fn anchor_text() -> Text { read_file("anchors") else panic("the anchor file 
 
 // The keys in the anchor file's records, as an observation would list them.
 pub fn anchors() -> List<Text> {
-  text = read_file("anchors") else panic("the anchor file is gone")
-  text.lines().filter(line => not line.starts_with(";")).map(line => {
+  anchor_text().lines().filter(line => not line.starts_with(";")).map(line => {
     [".", "IN", "DNSKEY", flags, "3", algorithm, key, ..] = line.words().list() else {
       panic("{line} isn't a record")
     }
@@ -106,7 +109,9 @@ pub fn write_records(keys: [Str]) {
 
 pub fn add_line(line: Str) { write_file("anchors", "{anchor_text()}{line}\n") }
 
-pub fn adopt() -> CommandResult { run_command("{daily_arguments} --adopt") }
+pub fn remove_first_line() { write_file("anchors", anchor_text().lines()[1..].join("\n")) }
+
+pub fn adopt() -> CommandResult { run_command("{daily} --adopt") }
 
 pub fn expect_adoption(lines: [Str]) {
   result = adopt()
@@ -118,7 +123,7 @@ pub fn adopt_keys(keys: [Str]) {
   expect adopt().exit_code == 0 and anchors().size == keys.size
 }
 
-pub fn forget(tag: Int) -> CommandResult { run_command("{daily_arguments} --forget {tag}") }
+pub fn forget(tag: Int) -> CommandResult { run_command("{daily} --forget {tag}") }
 
 // Returns the log.
 pub fn expect_forgotten(tag: Int) -> Text {
@@ -127,29 +132,12 @@ pub fn expect_forgotten(tag: Int) -> Text {
   result.stderr
 }
 
-pub fn expect_refusal(reason: Str) {
-  files = (read_file("state/state.json"), read_file("anchors"))
-  result = adopt()
-  expect result.exit_code == 1 and result.stdout.is_empty() and result.stderr.contains(reason)
-  expect not result.stderr.contains("key changed state")
-  expect (read_file("state/state.json"), read_file("anchors")) == files
-}
-
-pub fn expect_not_forgotten(words: Str, exit_code: Int, reason: Str) {
+// Runs the program with `words` after the daily options. It has to stop at once, give that reason,
+// and change nothing.
+pub fn expect_refusal(words: Str, reason: Str, exit_code: Int = 1) {
   files = (read_file("state/state.json"), read_file("anchors"), io.list("in"))
-  result = run_command("{daily_arguments} --forget {words}")
-  expect result.exit_code == exit_code and result.stdout.is_empty()
-  expect result.stderr.contains(reason) and not result.stderr.contains("key changed state")
+  process = start_command("{daily} {words}")
+  expect process.wait_for_exit(1s) == exit_code and process.stdout().is_empty()
+  expect process.stderr().contains(reason) and not process.stderr().contains("key changed state")
   expect (read_file("state/state.json"), read_file("anchors"), io.list("in")) == files
-}
-
-pub fn expect_too_old(tag: Int) {
-  files = (state_text(), anchor_text(), io.list("in"))
-  for option in ["", " --adopt", " --forget 9264"] {
-    process = start_command("{daily_arguments}{option}")
-    expect process.wait_for_exit(1s) == 1 and process.stdout().is_empty()
-    expect process.stderr().contains("the state is older than the anchor file")
-    expect process.stderr().contains("key {tag}")
-    expect (state_text(), anchor_text(), io.list("in")) == files
-  }
 }
