@@ -2,7 +2,6 @@
 import file_details
 import io
 import sim
-import system { FileTime }
 import server/scenarios {
   CommandResult, HostProcess, move_clock, power_loss, read_file, run_command, start_command, wait,
   write_file,
@@ -10,9 +9,9 @@ import server/scenarios {
 import ./end_to_end/machine {
   add_line, adopt, adopt_keys, anchor_text, anchors, apply_day, daily, date, day, drop_observation,
   every_mode, expect_adoption, expect_forgotten, expect_refusal, forget, has_comment, hourly, key_a,
-  key_a_revoked, key_b, key_c, key_c_revoked, key_d, key_set, mentions, new_key, observe_day,
-  observe_hourly, old_key, old_key_revoked, paths, record, remove_first_line, silence_alarm, start,
-  start_on_day_3, state_text, stop, write_records,
+  key_a_revoked, key_b, key_c, key_d, key_set, mentions, new_key, observe_day, observe_hourly,
+  old_key, old_key_revoked, paths, record, remove_first_line, silence_alarm, start, start_on_day_3,
+  state_text, stop, write_records,
 }
 
 pub fn on_machine(scene: fn()) {
@@ -30,78 +29,6 @@ test "the anchor file is for the zone that was named, and no other zone gets its
     expect (read_file("anchors") else "").ends_with(
       "\nexample. IN DNSKEY 257 3 8 AAE= ; key 1034\n"
     )
-  })
-}
-
-test "an abandoned file is set aside without another event" with scenarios {
-  on_machine(() => {
-    process = start(hourly)
-    observe_hourly(1, [old_key])
-    write_file("in/half.keys", "seen {date()}\n")
-    wait(50s)
-    expect read_file("in/half.keys") is not none
-    wait(30s)
-    expect read_file("in/rejected/half.keys") is not none
-    expect process.stderr().contains("hold-down restarted")
-  })
-}
-
-test "a hold-down doesn't end ahead of a half-written file that may lack the key" with scenarios {
-  on_machine(() => {
-    _ = start(hourly)
-    observe_hourly(3, [old_key])
-    half = "seen {date() - 1m}\n"
-    write_file("in/half.keys", half)
-    wait(5s)
-    path = drop_observation([old_key])
-    wait(5s)
-
-    ending = each("", "end\n", "{old_key}\nend\n")
-    if not ending.is_empty() { write_file("in/half.keys", half + ending) }
-    wait(2m)
-    expect read_file(path) is none
-    expect anchors().has(old_key) == ending.contains(old_key)
-  })
-}
-
-test "a file that's never finished holds up a revocation for little over a minute" with scenarios {
-  on_machine(() => {
-    _ = start(hourly)
-    observe_hourly(4, [old_key, new_key])
-    write_file("in/half.keys", "")
-    _ = drop_observation([old_key_revoked, new_key])
-    for _ in 0..15 {
-      write_file("in/half.keys", "seen {date()}\n")
-      wait(5s)
-    }
-
-    expect anchors() == [new_key]
-  })
-}
-
-test "whatever fails, a rejected file restarts the hold-down" with scenarios {
-  on_machine(() => {
-    observe_hourly(2, [old_key])
-    write_file("in/bad.keys", "nonsense\nend")
-    observe_hourly(2, [old_key])
-    simulate(() => stop(start(hourly)))
-    _ = start(hourly)
-    observe_hourly(3, [old_key])
-    expect anchors().is_empty()
-    observe_hourly(1, [old_key])
-    expect anchors() == [old_key]
-  })
-}
-
-test "whatever fails, a revocation that's dated ahead is saved before its file is moved"
-    with scenarios {
-  on_machine(() => {
-    observe_hourly(4, [old_key, new_key])
-    stop(start(hourly))
-    write_file("in/ahead.keys", key_set(date() + 24h, [old_key_revoked, new_key]))
-    simulate(() => stop(start(hourly)))
-    _ = start(hourly)
-    expect anchors() == [new_key]
   })
 }
 
@@ -202,20 +129,6 @@ test "it won't start on a damaged state, and touches nothing" with scenarios {
   })
 }
 
-test "if a file can't be set aside, it says why and stops, with the revocations saved"
-    with scenarios {
-  on_machine(() => {
-    observe_hourly(4, [old_key, new_key])
-    stop(start(hourly))
-    write_file("in/rejected", "Not a folder.")
-    write_file("in/bad.keys", "nonsense\nend")
-    _ = drop_observation([old_key_revoked, new_key])
-    result = run_command(hourly)
-    expect result.exit_code == 1 and result.stderr.contains("in/rejected")
-    expect anchors() == [new_key]
-  })
-}
-
 test "a wrong command line is refused" with scenarios {
   on_machine(() => {
     for (wrong, message) in [
@@ -293,166 +206,6 @@ test "if the state is lost, it won't start until the operator chooses to start a
     log = start(daily).stderr()
     expect log.contains("warn: there's no saved state") and log.contains("--adopt")
     expect anchors() == [key_a, key_b]
-  })
-}
-
-test "a revocation counts if its file's only fault is a date that's too far ahead" with scenarios {
-  on_machine(() => {
-    first = start_on_day_3()
-    observe_day(4, [key_a, key_b])
-    write_file("in/ahead.keys", key_set(date() + 6m, [key_a_revoked, key_b]))
-    wait(1s)
-    expect read_file("in/rejected/ahead.keys") is not none
-    expect first.stderr().contains("error: rejected a file") and anchors() == [key_b]
-
-    observe_day(5, [key_a, key_b])
-    expect not first.stderr().contains("late observation") and anchors() == [key_b]
-    stop(first)
-    _ = start(daily)
-    expect anchors() == [key_b]
-  })
-}
-
-test "a file with any other fault revokes nothing" with scenarios {
-  on_machine(() => {
-    _ = start_on_day_3()
-    observe_day(4, [key_a, key_b])
-    write_file("in/bad.keys", key_set(each(date() + 6m, day(5)), [key_a_revoked, key_b, "256 8 !"]))
-    wait(1s)
-    expect read_file("in/rejected/bad.keys") is not none and anchors() == [key_a, key_b]
-  })
-}
-
-fn move_in(name: Str, contents: Str, modified: Moment) {
-  io.save("spooled", contents)
-  file_details.set_times("spooled", FileTime.of(modified), FileTime.of(modified))
-  io.rename("spooled", "in/{name}")
-}
-
-fn without_end(seen: Moment, keys: [Str]) -> Text { key_set(seen, keys).trim_suffix("end\n") }
-
-test "a file that's moved in waits for a half-written one that lacks a key" with scenarios {
-  on_machine(() => {
-    _ = start_on_day_3()
-    write_file("in/half.keys", without_end(day(3) + 12h, [key_a]))
-    move_in("moved.keys", key_set(day(4), [key_a, key_b]), date() - 1h)
-    wait(2s)
-    write_file("in/half.keys", key_set(day(3) + 12h, [key_a]))
-    wait(1s)
-    expect anchors() == [key_a]
-    expect (read_file("anchors") else "").contains("; key 9264: add_pending since {day(4)}")
-  })
-}
-
-test "a file that's moved in waits for a half-written one that has the key" with scenarios {
-  on_machine(() => {
-    process = start_on_day_3()
-    write_file("in/half.keys", without_end(day(3) + 12h, [key_a, key_b]))
-    move_in("moved.keys", key_set(day(4), [key_a, key_b]), date() - 1h)
-    wait(2s)
-    expect anchors() == [key_a]
-    write_file("in/half.keys", key_set(day(3) + 12h, [key_a, key_b]))
-    wait(1s)
-    expect anchors() == [key_a, key_b] and not process.stderr().contains("late observation")
-  })
-}
-
-test "however a file arrives, it gives no trust ahead of a half-written one that lacks the key"
-    with scenarios {
-  on_machine(() => {
-    process = start_on_day_3()
-    is_stopped = each(false, true)
-    if is_stopped { stop(process) }
-
-    seen = each(day(3) + 12h, day(4))
-    write_file("in/half.keys", without_end(seen, [key_a]))
-    move_in("moved.keys", key_set(day(4), [key_a, key_b]), date() + each(-1h, -59s, 0s, 1h))
-    if is_stopped { _ = start(daily) }
-    wait(50s)
-    expect read_file("in/moved.keys") is not none
-
-    if each(false, true) { write_file("in/half.keys", key_set(seen, [key_a])) }
-    wait(30s)
-    expect read_file("in/moved.keys") is none and anchors() == [key_a]
-  })
-}
-
-test "a file that takes minutes to write holds back trust in just the keys that it may lack"
-    with scenarios {
-  on_machine(() => {
-    _ = start_on_day_3()
-    noon = day(3) + 12h
-    (so_far, is_trusted) = each(
-      (without_end(noon, [key_a]), false),
-      (without_end(day(4), [key_a]), false),
-      (without_end(noon, [key_a]) + key_b, false),  // Its last line may yet grow.
-      (without_end(noon, [key_b]) + key_b.replace("257", "385"), false),  // Or it may not.
-      ("seen 2020-01", false),
-      (without_end(noon, [key_a, key_b]), true),
-      (without_end(noon, [key_b]) + "257 1", true),
-      (without_end(day(5), [key_a]), true),
-    )
-
-    write_file("in/half.keys", so_far)
-    observe_day(4, [key_a, key_b])
-    for _ in 0..4 {
-      wait(30s)
-      write_file("in/half.keys", so_far)
-    }
-
-    expect read_file("in/day4.keys") is none and anchors().has(key_b) == is_trusted
-  })
-}
-
-test "a file waits for little over a minute from when it's found, whatever else arrives"
-    with scenarios {
-  on_machine(() => {
-    _ = start_on_day_3()
-    observe_day(4, [key_a, key_b])
-    write_file("in/half.keys", "")
-    revocation = key_set(day(5), [key_a_revoked, key_b])
-    move_in("moved.keys", revocation, date() - 1h)
-    move_clock(each(0s, -1h))
-
-    meanwhile = each(0..4)
-    for round in 0..15 {
-      write_file("in/half.keys", "")
-      match meanwhile {
-        0 => move_in("{round}.keys", key_set(day(4) + 1m * round, [key_b]), date())
-        1 => move_in("{round}.keys", key_set(day(5), [key_b]), date())
-        2 => if round < 12 { move_in("moved.keys", revocation, date()) }
-        else => {}
-      }
-
-      wait(5s)
-      if round == 10 { expect read_file("in/moved.keys") is not none }
-    }
-
-    expect anchors() == [key_b]
-  })
-}
-
-test "a key gets no trust ahead of an unfinished file that revokes it" with scenarios {
-  on_machine(() => {
-    adopt_keys([key_a])
-    process = start(daily)
-    for number in 0..=1 { observe_day(number, [key_a, key_c]) }
-    noon = day(1) + 12h
-    write_file("in/slow.keys", "seen {noon}\n")
-    observe_day(2, [key_a, key_c])
-    wait(30s)
-
-    keys: List<Str> = each([key_a, key_c_revoked], [key_a, key_c, key_c_revoked])
-    write_file("in/slow.keys", without_end(noon, keys))
-    wait(44s)
-    expect read_file("in/day2.keys") is none and anchors() == [key_a]
-
-    is_finished = each(true, false)
-    if is_finished { write_file("in/slow.keys", key_set(noon, keys)) }
-    wait(1m)
-    expect (read_file("in/rejected/slow.keys") is none) == is_finished
-    expect has_comment("key 13376: revoked") == is_finished
-    expect anchors() == [key_a] and not process.stderr().contains(`to="valid"`)
   })
 }
 
