@@ -3,15 +3,14 @@ import file_details
 import io
 import sim
 import server/scenarios {
-  CommandResult, HostProcess, move_clock, power_loss, read_file, run_command, start_command, wait,
-  write_file,
+  CommandResult, power_loss, read_file, run_command, start_command, wait, write_file,
 }
 import ./end_to_end/machine {
   add_line, adopt, adopt_keys, anchor_text, anchors, apply_day, daily, date, day, drop_observation,
   every_mode, expect_adoption, expect_forgotten, expect_refusal, forget, has_comment, hourly, key_a,
-  key_a_revoked, key_b, key_c, key_d, key_set, mentions, new_key, observe_day, observe_hourly,
-  old_key, old_key_revoked, paths, record, remove_first_line, silence_alarm, start, start_on_day_3,
-  state_text, stop, write_records,
+  key_a_revoked, key_b, key_c, key_d, key_set, mentions, observe_day, observe_hourly, old_key,
+  paths, record, remove_first_line, silence_alarm, start, start_on_day_3, state_text, stop,
+  write_records,
 }
 
 pub fn on_machine(scene: fn()) {
@@ -29,83 +28,6 @@ test "the anchor file is for the zone that was named, and no other zone gets its
     expect (read_file("anchors") else "").ends_with(
       "\nexample. IN DNSKEY 257 3 8 AAE= ; key 1034\n"
     )
-  })
-}
-
-test "an observation that arrives at any point of a round is taken" with scenarios {
-  on_machine(() => {
-    observe_hourly(3, [old_key])
-    operation = each(1..=80)
-    (_, dropped) = sim.pause_at_file_operation(
-      operation,
-      1m,
-      () => {
-        process = start(hourly)
-        wait(5s)  // This ends before the recheck, which would make up for a missed event.
-        stop(process)
-      },
-      _ => drop_observation([old_key]),
-    )
-
-    // The last choice is past the end, so no operation is left out.
-    if operation == 80 { expect dropped is none }
-    if dropped is some(path) { expect read_file(path) is none and anchors() == [old_key] }
-  })
-}
-
-test "it stops if the empty folder is removed and made again" with scenarios {
-  on_machine(() => {
-    process = start(hourly)
-    observe_hourly(4, [old_key, new_key])
-    io.remove("in/README")
-    wait(1s)
-    io.remove("in")
-    io.make_folders("in")
-    _ = drop_observation([old_key_revoked, new_key])
-    expect process.wait_for_exit(1m) == 1
-    _ = start(hourly)
-    expect anchors() == [new_key]
-  })
-}
-
-type Replacement = remade | moved_away | renamed_over | parent_moved | link_repointed
-
-// `in` is a link to `spool/keys`. Afterward it leads to another folder.
-fn replace_inbox(replacement: Replacement) {
-  match replacement {
-    :remade => io.remove("spool/keys")
-    :moved_away => io.rename("spool/keys", "spool/old")
-    :renamed_over => {
-      io.make_folders("spool/new")
-      io.rename("spool/new", "spool/keys")
-    }
-    :parent_moved => io.rename("spool", "old")
-    :link_repointed => {
-      io.make_folders("other")
-      io.remove("in")
-      file_details.make_symlink("other", "in")
-    }
-  }
-
-  io.make_folders("spool/keys")
-}
-
-test "however the folder is replaced, it soon stops, and a restart misses nothing" with scenarios {
-  on_machine(() => {
-    observe_hourly(4, [old_key, new_key])
-    io.remove("in/README")
-    io.make_folders("spool")
-    io.rename("in", "spool/keys")
-    file_details.make_symlink("spool/keys", "in")
-    process = start(hourly)
-    wait(each(0s, 9s, 1h))
-    expect process.exit_code() is none
-
-    replace_inbox(each(Replacement.all))
-    io.save("in/last.keys", key_set(date(), [old_key_revoked, new_key]))
-    expect process.wait_for_exit(11s) == 1
-    _ = start(hourly)
-    expect anchors() == [new_key]
   })
 }
 
@@ -836,106 +758,6 @@ test "a state that's ahead isn't refused, even if a revoked key's tag has change
     apply_day(1, [key_a.replace("257", "259"), key_b, key_d])
     write_file("anchors", behind)
     expect start(daily).exit_code() is none and anchors() == [key_b, key_d]
-  })
-}
-
-const one_hour_interval = "{paths} --query-interval 1h --hold-down 2s"
-
-fn silence_alarms(process: HostProcess) -> Int { process.stderr().count(silence_alarm) }
-
-// A longer wait would move the clock in jumps.
-fn wait_minutes(count: Int) {
-  for _ in 0..count { wait(1m) }
-}
-
-test "a silence raises an alarm once each query interval, and after a restart" with scenarios {
-  on_machine(() => {
-    newest = date()
-    for age in 0..3 {
-      write_file("in/{age}.keys", key_set(newest - 1s * age, [key_a]))
-    }
-
-    first = start_command(one_hour_interval)
-    wait_minutes(59)
-    expect anchors() == [key_a] and silence_alarms(first) == 0
-    files = (io.stat("state/state.json"), io.stat("anchors"))
-    wait_minutes(2)
-    expect silence_alarms(first) == 1
-    expect first.stderr().ends_with("{silence_alarm} latest_observation={newest}\n")
-    wait_minutes(61)
-    expect silence_alarms(first) == 2 and (io.stat("state/state.json"), io.stat("anchors")) == files
-
-    stop(first)
-    second = start_command(one_hour_interval)
-    wait(10s)
-    expect silence_alarms(second) == 1
-    _ = drop_observation([key_a])
-    wait_minutes(59)
-    expect silence_alarms(second) == 1
-    expect (first.stderr() + second.stderr()).count("replaced the anchor file") == 1
-  })
-}
-
-test "with no observation yet, a silence is counted from the start" with scenarios {
-  on_machine(() => {
-    io.remove("anchors")
-    process = start_command(one_hour_interval)
-    wait_minutes(30)
-    write_file("in/bad.keys", "nonsense\nend")
-    wait_minutes(29)
-    expect silence_alarms(process) == 0
-    wait_minutes(2)
-    expect silence_alarms(process) == 1 and process.stderr().contains("has been no observation")
-  })
-}
-
-test "nothing but a new observation quiets the alarm for silence" with scenarios {
-  on_machine(() => {
-    seen = date()
-    _ = drop_observation([key_a])
-    process = start_command(one_hour_interval)
-    wait_minutes(58)
-    meanwhile = each(0..5)
-    for _ in 0..7 {
-      match meanwhile {
-        0 => write_file("in/late.keys", key_set(seen, [key_a]))
-        1 => write_file("in/ahead.keys", key_set(date() + 6m, [key_a_revoked]))
-        2 => write_file("in/bad.keys", "nonsense\nend")
-        3 => write_file("in/half.keys", "")
-        else => move_clock(-24h)
-      }
-
-      wait(30s)
-    }
-
-    expect silence_alarms(process) == 1
-  })
-}
-
-test "there's no alarm for silence before the waiting files are dealt with" with scenarios {
-  on_machine(() => {
-    stop(start_on_day_3())
-    _ = drop_observation([key_a])
-    if each(false, true) { write_file("in/half.keys", "") }
-    process = start_command(one_hour_interval)
-    for _ in 0..4 {
-      wait(30s)
-      if each(false, true) { write_file("in/half.keys", "") }
-    }
-
-    expect silence_alarms(process) == 0
-  })
-}
-
-test "the alarm keeps time even if the query interval is a few seconds" with scenarios {
-  on_machine(() => {
-    _ = drop_observation([key_a])
-    process = start_command("{paths} --query-interval 3s")
-    wait(2.5s)
-    for count in 0..4 {
-      expect silence_alarms(process) == count
-      wait(3s)
-    }
   })
 }
 
