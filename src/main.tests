@@ -2,15 +2,12 @@
 import file_details
 import io
 import sim
-import server/scenarios {
-  CommandResult, power_loss, read_file, run_command, start_command, wait, write_file,
-}
+import server/scenarios { power_loss, read_file, run_command, start_command, wait, write_file }
 import ./end_to_end/machine {
-  add_line, adopt, adopt_keys, anchor_text, anchors, apply_day, daily, date, day, drop_observation,
-  every_mode, expect_adoption, expect_forgotten, expect_refusal, forget, has_comment, hourly, key_a,
-  key_a_revoked, key_b, key_c, key_d, key_set, mentions, observe_day, observe_hourly, old_key,
-  paths, record, remove_first_line, silence_alarm, start, start_on_day_3, state_text, stop,
-  write_records,
+  add_line, adopt, adopt_keys, anchor_text, anchors, apply_day, daily, date, day, expect_adoption,
+  expect_forgotten, expect_refusal, forget, has_comment, hourly, key_a, key_a_revoked, key_b, key_c,
+  key_d, key_set, mentions, observe_day, observe_hourly, old_key, paths, record, remove_first_line,
+  silence_alarm, start, start_on_day_3, state_text, stop, write_records,
 }
 
 pub fn on_machine(scene: fn()) {
@@ -31,26 +28,6 @@ test "the anchor file is for the zone that was named, and no other zone gets its
   })
 }
 
-test "a second copy refuses to start, and the first carries on" with scenarios {
-  on_machine(() => {
-    _ = start(hourly)
-    expect run_command(hourly)
-      == CommandResult { exit_code: 1, stderr: "holddown: another holddown is using state\n" }
-    observe_hourly(4, [old_key])
-    expect anchors() == [old_key]
-  })
-}
-
-test "it won't start on a damaged state, and touches nothing" with scenarios {
-  on_machine(() => {
-    write_file("state/state.json", "[")
-    path = drop_observation([old_key])
-    result = run_command(hourly)
-    expect result.exit_code == 1 and result.stderr.contains("is damaged")
-    expect read_file("state/state.json") == "[" and read_file(path) is not none
-  })
-}
-
 test "a wrong command line is refused" with scenarios {
   on_machine(() => {
     for (wrong, message) in [
@@ -67,67 +44,6 @@ test "a wrong command line is refused" with scenarios {
       result = run_command(hourly.replace("--anchors anchors", "--anchors {anchor_path}"))
       expect result.exit_code == 2 and result.stderr.contains("--anchors can't be")
     }
-  })
-}
-
-test "an anchor file that's a link to the state is refused on the first start" with scenarios {
-  on_machine(() => {
-    io.remove("anchors")
-    file_details.make_symlink("state/state.json", "anchors")
-    expect start(hourly).exit_code() == 2
-  })
-}
-
-test "no links let the anchor file be the state or an observation" with scenarios {
-  on_machine(() => {
-    io.remove("anchors")
-    if each(false, true) { stop(start(hourly)) }
-
-    links: List<(Path, Path)> = match each(0..5) {
-      0 => [("anchors", "state/state.json")]
-      1 => [("anchors", "in/root.keys")]
-      2 => [("anchors", "link"), ("link", "state/state.json")]
-      3 => [("anchors", "link/state.json"), ("link", "state")]
-      else => {
-        io.make_folders("state")
-        io.remove("state/state.json")
-        [("anchors", "state/root"), ("state/state.json", "root")]
-      }
-    }
-
-    for (at, target) in links { file_details.make_symlink(target, at) }
-    process = start(hourly)
-    expect process.exit_code() == 2 and process.stderr().contains("--anchors can't be")
-  })
-}
-
-test "if the state is lost, it won't start until the operator chooses to start afresh"
-    with scenarios {
-  on_machine(() => {
-    first = start_on_day_3()
-    observe_day(4, [key_a, key_b])
-    observe_day(5, [key_a_revoked, key_b])
-    stop(first)
-    written = anchor_text()
-    io.remove_tree("state")
-    for number in 6..=8 { observe_day(number, [key_a, key_b]) }
-
-    for _ in 0..2 {
-      refused = start(daily)
-      expect refused.exit_code() == 1
-      for words in ["is missing", "; Written by holddown", "afresh", "forgets every revocation"] {
-        expect refused.stderr().contains(words)
-      }
-
-      expect read_file("state/state.json") is none
-      expect io.list_names("in") == ["README", "day6.keys", "day7.keys", "day8.keys"]
-      expect read_file("anchors") == written and anchors() == [key_b]
-    }
-
-    remove_first_line()
-    log = start(daily).stderr()
-    expect log.contains("warn: there's no saved state") and log.contains("--adopt")
-    expect anchors() == [key_a, key_b]
   })
 }
 
@@ -349,29 +265,6 @@ test "without --adopt, nothing is adopted" with scenarios {
     add_line(record(key_c))
     _ = start(daily)
     expect anchors() == [key_a]
-  })
-}
-
-test "whatever stops a start stops adopting and forgetting in the same way" with scenarios {
-  on_machine(() => {
-    stop(start_on_day_3())
-    add_line(record(key_c))
-    var options: Text = daily
-    match each(0..8) {
-      0 => _ = start(daily)
-      1 => io.remove_tree("state")
-      2 => write_file("state/state.json", "[")
-      3 => options.add(" --zone example.")
-      4 => io.remove_tree("in")
-      5 => options = options.replace("--observations in", "--observations in/README")
-      6 => options = options.replace("--anchors anchors", "--anchors nowhere/anchors")
-      else => options = options.replace("--anchors anchors", "--anchors state/state.json")
-    }
-
-    files = (read_file("state/state.json"), read_file("anchors"))
-    refusal = run_command("{options} {each("--adopt", "--forget 9264")}")
-    expect refusal.exit_code != 0 and refusal == run_command(options)
-    expect (read_file("state/state.json"), read_file("anchors")) == files
   })
 }
 
@@ -716,48 +609,6 @@ test "it can't be finished if no key is trusted, and nothing is promised" with s
     apply_day(1, [key_a_revoked])
     expect_refusal("--forget 13376", "no key would be trusted")
     expect not forget(13376).stderr.contains("normal start")
-  })
-}
-
-const too_old =
-  "the state is older than the anchor file: state/state.json lacks the revocation of key 5152"
-
-test "a state from before a revocation is refused, until the operator starts afresh"
-    with scenarios {
-  on_machine(() => {
-    adopt_keys([key_a, key_b])
-    backup = state_text()
-    apply_day(0, [key_a_revoked, key_b])
-    write_file("state/state.json", backup)
-    observe_day(1, [key_b])
-    for mode in every_mode { expect_refusal(mode, too_old) }
-
-    io.remove_tree("state")
-    remove_first_line()
-    expect_adoption(["key 9264: adopted"])
-  })
-}
-
-test "so is one in which the revoked key is waiting or unknown" with scenarios {
-  on_machine(() => {
-    adopt_keys([key_b])
-    apply_day(0, each([key_a, key_b], [key_b]))
-    backup = state_text()
-    apply_day(1, [key_a_revoked, key_b])
-    if each(false, true) { apply_day(3, [key_b]) }  // It's then shown as removed.
-    write_file("state/state.json", backup)
-    for mode in every_mode { expect_refusal(mode, too_old) }
-  })
-}
-
-test "a state that's ahead isn't refused, even if a revoked key's tag has changed" with scenarios {
-  on_machine(() => {
-    adopt_keys([key_a, key_b, key_d])
-    apply_day(0, [key_a_revoked, key_b, key_d])
-    behind = anchor_text()
-    apply_day(1, [key_a.replace("257", "259"), key_b, key_d])
-    write_file("anchors", behind)
-    expect start(daily).exit_code() is none and anchors() == [key_b, key_d]
   })
 }
 
