@@ -1,9 +1,10 @@
 // The command line. These tests run the real main on a simulated machine, and so do those in
 // end_to_end/, which has a file for each other subject.
+import io
 import server/scenarios { read_file, run_command, start_command }
 import ./end_to_end/machine {
-  adopt_keys, anchor_text, daily, expect_refusal, hourly, key_a, key_b, key_c, mentions,
-  observe_hourly, old_key, paths, state_text, stop,
+  adopt_keys, anchor_text, anchors, daily, expect_refusal, hourly, key_a, key_b, key_c, mentions,
+  observe_day, observe_hourly, old_key, paths, start, state_text, stop,
 }
 
 pub fn on_machine(scene: fn()) {
@@ -47,6 +48,17 @@ test "giving --forget twice is a wrong command line" with scenarios {
   on_machine(() => {
     adopt_keys([key_a, key_b, key_c])
     expect_refusal("--forget 9264 --forget {each(13376, 9264)}", "--forget", exit_code: 2)
+  })
+}
+
+test "if any other option is given twice, the last counts" with scenarios {
+  on_machine(() => {
+    io.remove("anchors")
+    _ = start("{paths} --query-interval 25h --hold-down 1d --hold-down 2d")
+    for number in 0..=1 { observe_day(number, [key_a]) }
+    expect read_file("anchors") is none
+    observe_day(2, [key_a])
+    expect anchors() == [key_a]
   })
 }
 

@@ -3,9 +3,9 @@ import io
 import server/scenarios { read_file, write_file }
 import ../main { on_machine }
 import ./machine {
-  adopt_keys, anchor_text, anchors, apply_day, daily, every_mode, expect_adoption, expect_refusal,
-  key_a, key_a_revoked, key_b, key_d, observe_day, remove_first_line, start, start_on_day_3,
-  state_text, stop,
+  add_line, adopt_keys, anchor_text, anchors, apply_day, daily, every_mode, expect_adoption,
+  expect_refusal, has_comment, key_a, key_a_revoked, key_b, key_c, key_c_revoked, key_d,
+  observe_day, record, remove_first_line, start, start_on_day_3, state_text, stop,
 }
 
 const too_old =
@@ -66,6 +66,41 @@ test "so is one in which the revoked key is waiting or unknown" with scenarios {
     if each(false, true) { apply_day(3, [key_b]) }  // It's then shown as removed.
     write_file("state/state.json", backup)
     for mode in every_mode { expect_refusal(mode, too_old) }
+  })
+}
+
+test "starting afresh keeps a revocation whose record is put back with the bit" with scenarios {
+  on_machine(() => {
+    adopt_keys([key_a, key_b, key_c])
+    backup = state_text()
+    apply_day(0, [key_a_revoked, key_b, key_c_revoked])
+    write_file("state/state.json", backup)
+    expect_refusal("", "lacks the revocation of key 5152, key 13376")
+
+    io.remove("state/state.json")
+    remove_first_line()
+    add_line("\n{record(key_a_revoked)}")
+    expect_adoption(["key 9264: adopted", "key 5152: revoked"])
+    for number in 1..=3 { apply_day(number, [key_a, key_b, key_c]) }
+    expect anchors() == [key_b, key_c] and has_comment("key 5152: revoked")
+  })
+}
+
+test "a digest follows each comment whose tag could mislead a later start" with scenarios {
+  on_machine(() => {
+    adopt_keys([key_a, key_b, key_d])
+    apply_day(0, [key_a_revoked, key_b.replace("257", "259"), key_d])
+    expect anchor_text() == """
+      ; Written by holddown. Edits will be lost.
+      ; key 5152: revoked
+      ;   sha256 44e928c9cda5e086d629ee27b2e78922267a08a33917f9c80de2a8192635e27a
+      ; key 9266: valid (adopted)
+      ;   sha256 944e80a1fb621dafaf9157206936672ce44844be646ba4a72da2b90a33f4c222
+      ; key 5152: valid (adopted)
+      . IN DNSKEY 259 3 15 AgICAgICAgICAgICAgICAgICAgICAgICAgICAgICAgI= ; key 9266
+      . IN DNSKEY 257 3 15 AgEAAQEBAQEBAQEBAQEBAQEBAQEBAQEBAQEBAQEBAQE= ; key 5152
+
+      """
   })
 }
 

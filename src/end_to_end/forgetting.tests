@@ -2,12 +2,13 @@
 import file_details
 import io
 import sim
-import server/scenarios { read_file, start_command, wait, write_file }
+import server/scenarios { read_file, run_command, start_command, wait, write_file }
 import ../main { on_machine }
 import ./machine {
   add_line, adopt, adopt_keys, anchor_text, anchors, apply_day, daily, day, expect_adoption,
   expect_forgotten, expect_refusal, forget, has_comment, key_a, key_a_revoked, key_b, key_c, key_d,
-  key_set, mentions, observe_day, record, silence_alarm, start, start_on_day_3, stop,
+  key_set, mentions, observe_day, record, remove_first_line, silence_alarm, start, start_on_day_3,
+  stop,
 }
 
 test "a forgotten key leaves the anchor file, and stays out of it" with scenarios {
@@ -251,6 +252,23 @@ test "a forget that was killed is finished by running it again" with scenarios {
     _ = expect_forgotten(9264)
     expect anchors() == [key_a]
     expect_refusal("--forget 9264", "no key has that tag")
+  })
+}
+
+test "it's finished even if the anchor file has lost its first line" with scenarios {
+  on_machine(() => {
+    adopt_keys([key_a, key_b])
+    behind = anchor_text()
+    _ = expect_forgotten(9264)
+    write_file("anchors", behind)
+    remove_first_line()
+    result = run_command("{daily} --forget=9264")
+    expect result.exit_code == 0 and result.stdout == "key 9264: forgotten\n"
+    expect anchor_text().lines() == [
+      "; Written by holddown. Edits will be lost.",
+      "; key 5152: valid (adopted)",
+      "{record(key_a)} ; key 5152",
+    ]
   })
 }
 

@@ -2,8 +2,9 @@
 import server/scenarios { move_clock, read_file, start_command, wait, write_file }
 import ../main { on_machine }
 import ./machine {
-  anchors, daily, day, drop_observation, hourly, key_a, key_b, key_set, new_key, observe_hourly,
-  old_key, old_key_revoked, start, start_on_day_3, stop,
+  adopt_keys, anchors, daily, day, drop_observation, has_comment, hourly, key_a, key_a_revoked,
+  key_b, key_set, new_key, observe_day, observe_hourly, old_key, old_key_revoked, start,
+  start_on_day_3, stop,
 }
 
 test "a key is rolled" with scenarios {
@@ -113,6 +114,18 @@ test "a key that's revoked in the same backlog never reaches the anchor file" wi
     observe_hourly(1, [old_key_revoked])
     expect start(hourly).stderr().contains("ALARM: no key is trusted")
     expect anchors().is_empty()
+  })
+}
+
+test "a key that a late file revokes is removed a hold-down after that file's date" with scenarios {
+  on_machine(() => {
+    adopt_keys([key_a, key_b])
+    _ = start(daily)
+    for number in 0..=5 { observe_day(number, [key_a, key_b]) }
+    observe_day(1, [key_a_revoked, key_b])
+    expect anchors() == [key_b] and has_comment("key 5152: revoked")
+    observe_day(6, [key_b])
+    expect has_comment("key 5152: removed")
   })
 }
 

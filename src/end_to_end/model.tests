@@ -2,13 +2,11 @@
 import server/scenarios { power_loss, run_command, wait, write_file }
 import ../main { on_machine }
 import ./machine {
-  add_line, adopt, anchor_text, anchors, date, forget, hourly, key_set, mentions, record, start,
-  stop,
+  add_line, anchor_text, anchors, date, hourly, key_set, mentions, record, start, stop,
 }
 
 // What a generated file says about a key. A revocation ends its story, so it's the rarest.
 type Roll = Int where 0 <= it < 12
-
 type Hours = Int where 1 <= it <= 4
 
 type Action =

@@ -4,8 +4,8 @@ import io
 import server/scenarios { CommandResult, read_file, run_command, write_file }
 import ../main { on_machine }
 import ./machine {
-  add_line, adopt, anchors, daily, drop_observation, forget, hourly, key_c, observe_hourly, old_key,
-  record, start, start_on_day_3, stop,
+  add_line, adopt, anchors, apply_day, daily, drop_observation, expect_refusal, forget, hourly,
+  key_a, key_c, observe_day, observe_hourly, old_key, record, start, start_on_day_3, stop,
 }
 
 test "a second copy refuses to start, and the first carries on" with scenarios {
@@ -25,6 +25,25 @@ test "it won't start on a damaged state, and touches nothing" with scenarios {
     result = run_command(hourly)
     expect result.exit_code == 1 and result.stderr.contains("is damaged")
     expect read_file("state/state.json") == "[" and read_file(path) is not none
+  })
+}
+
+test "it won't start on an anchor file that it can't read, even if no key is trusted"
+    with scenarios {
+  on_machine(() => {
+    apply_day(0, [key_a])
+    observe_day(1, [key_a])
+    file_details.chmod("anchors", 0o200)
+    expect_refusal("", "access is denied")
+  })
+}
+
+test "an anchor file that's a folder is refused, and left where it is" with scenarios {
+  on_machine(() => {
+    io.remove("anchors")
+    io.make_folders("anchors")
+    expect_refusal(each("", "--adopt", "--forget 5152"), "it's a folder")
+    expect io.stat("anchors")?.kind == :folder
   })
 }
 
