@@ -26,10 +26,19 @@ pub data Rejected {
   keys: List<Dnskey> = [],  // only if its date was its one fault, since its revocations then count
 }
 
+// What some files turned out to be, before anything is decided about them.
+pub data Findings {
+  accepted: List<Accepted> = [],  // in the order in which they were seen
+  rejected: List<Rejected> = [],
+  unfinished: List<Observation> = [],  // what each says so far
+}
+
+// The files to deal with now.
 pub data Batch {
   accepted: List<Accepted> = [],  // in the order in which they were seen
   rejected: List<Rejected> = [],
   // What the files say so far that are unfinished, or that arrived while the batch was being read.
+  // They stay in the folder, but may already keep a key from gaining trust.
   unsettled: List<Observation> = [],
 }
 
@@ -45,7 +54,7 @@ pub fn Batch.is_empty(self) -> Bool {
 pub type HeldSince = Map<Moment, MonotonicTime>
 
 // What the whole files may have to wait for.
-type Obstacle = unfinished_file | arrivals(oldest: Moment) | nothing
+type Obstacle = unfinished_file | bad_arrival | whole_arrivals(oldest: Moment) | nothing
 
 type Verdict =
   | accepted(Observation)
@@ -102,8 +111,7 @@ pub fn read_batch(folder: io.Folder, edit held: HeldSince, now: MonotonicTime) -
   settle(found, arrivals, edit held, now)
 }
 
-// Holds nothing back.
-fn examine_all(folder: io.Folder, entries: [io.Entry]) -> Batch {
+fn examine_all(folder: io.Folder, entries: [io.Entry]) -> Findings {
   claim never uses files except [files.read]
   claim if succeeds { is_in_order(result.accepted) }
 
@@ -129,7 +137,7 @@ fn examine_all(folder: io.Folder, entries: [io.Entry]) -> Batch {
         :accepted(observation) => result.accepted.has(Accepted { file, observation })
         :ahead(observation) => any each in result.rejected { each.keys == observation.keys }
         :rejected(_) => result.rejected.size > 0
-        :unfinished(so_far) => result.unsettled.has(so_far)
+        :unfinished(so_far) => result.unfinished.has(so_far)
         :gone => true
       }
     }
@@ -146,42 +154,43 @@ fn examine_all(folder: io.Folder, entries: [io.Entry]) -> Batch {
   }
 
   claim if succeeds {
-    every so_far in result.unsettled { examine returned :unfinished(so_far) }
+    every so_far in result.unfinished { examine returned :unfinished(so_far) }
   }
 
-  var batch = Batch {}
+  var found = Findings {}
   for entry in entries {
     // The prover finds this by itself, but only after a long search.
     invariant every examine(_, file) returned verdict {
-      if verdict is :accepted(observation) { batch.accepted.has(Accepted { file, observation }) }
+      if verdict is :accepted(observation) { found.accepted.has(Accepted { file, observation }) }
     }
 
     if not is_observation(entry.name) or entry.stat.kind == :folder { continue }
     file = File { name: entry.name, stat: entry.stat }
     match examine(folder, file) {
-      :accepted(observation) => batch.accepted.push(Accepted { file, observation })
+      :accepted(observation) => found.accepted.push(Accepted { file, observation })
       :ahead(Observation { seen, keys }) =>
-        batch.rejected.push(Rejected { file, reason: "{seen} is in the future", keys })
-      :rejected(reason) => batch.rejected.push(Rejected { file, reason })
-      :unfinished(so_far) => batch.unsettled.push(so_far)
+        found.rejected.push(Rejected { file, reason: "{seen} is in the future", keys })
+      :rejected(reason) => found.rejected.push(Rejected { file, reason })
+      :unfinished(so_far) => found.unfinished.push(so_far)
       :gone => {}
     }
   }
 
-  spec unsorted = batch.accepted
-  batch.accepted.sort_by(each => each.observation.seen)
+  spec unsorted = found.accepted
+  found.accepted.sort_by(each => each.observation.seen)
 
   // This step shortens the search too.
-  prove every each in unsorted { batch.accepted.has(each) }
+  prove every each in unsorted { found.accepted.has(each) }
 
-  batch
+  found
 }
 
 // Decides which files to apply now. `arrivals` came while those that were `found` were being read,
 // and may themselves have come after files that are still unknown, so they give no trust yet.
-fn settle(found: Batch, arrivals: Batch, edit held: HeldSince, now: MonotonicTime) -> Batch {
+fn settle(found: Findings, arrivals: Findings, edit held: HeldSince, now: MonotonicTime) -> Batch {
   proved require is_in_order(found.accepted) and is_in_order(arrivals.accepted)
-  spec is_writing = found.unsettled.size + arrivals.unsettled.size + arrivals.rejected.size > 0
+  spec has_unfinished_file = found.unfinished.size + arrivals.unfinished.size > 0
+  spec has_bad_arrival = arrivals.rejected.size > 0
   claim is_in_order(result.accepted) and identical(result.rejected, found.rejected)
 
   // An arrival is only applied beside a rejected file, and then none waits.
@@ -194,7 +203,7 @@ fn settle(found: Batch, arrivals: Batch, edit held: HeldSince, now: MonotonicTim
   }
 
   // Otherwise the batch tells of every unfinished file and every arrival.
-  claim every so_far in found.unsettled + arrivals.unsettled { result.unsettled.has(so_far) }
+  claim every so_far in found.unfinished + arrivals.unfinished { result.unsettled.has(so_far) }
   claim if found.rejected.is_empty() {
     (arrivals.rejected.is_empty() or result.unsettled.has(nothing_known))
       and every each in arrivals.accepted { stands_for(result.unsettled, each.observation) }
@@ -202,20 +211,20 @@ fn settle(found: Batch, arrivals: Batch, edit held: HeldSince, now: MonotonicTim
 
   // It tells of nothing else.
   claim every so_far in result.unsettled {
-    found.unsettled.has(so_far)
-      or arrivals.unsettled.has(so_far)
-      or (so_far == nothing_known and arrivals.rejected.size > 0)
+    found.unfinished.has(so_far)
+      or arrivals.unfinished.has(so_far)
+      or (so_far == nothing_known and has_bad_arrival)
       or any each in arrivals.accepted { each.observation == so_far }
   }
 
-  // A file that's held back is newer than the rest. It waits a minute for an unfinished file, and
-  // one round for an arrival that's no newer.
+  // A file that's held back is newer than the rest. It waits a minute for an unfinished file or a
+  // bad arrival, and one round for a whole arrival that's no newer.
   claim every each in found.accepted {
     spec seen = each.observation.seen
     result.accepted.has(each)
       or ((every other in result.accepted { other.observation.seen < seen })
         and held.get(seen) == ((old held).get(seen) else now)
-        and if is_writing {
+        and if has_unfinished_file or has_bad_arrival {
           not has_waited(old held, seen, now)
         } else {
           not (old held).has(seen)
@@ -226,14 +235,18 @@ fn settle(found: Batch, arrivals: Batch, edit held: HeldSince, now: MonotonicTim
   // Whatever its modified time, a file gets past either only once it or a newer one has waited.
   claim if found.rejected.is_empty() and result.accepted.last() is some(newest) {
     spec seen = newest.observation.seen
-    if is_writing {
+    if has_unfinished_file or has_bad_arrival {
       has_waited(old held, seen, now)
     } else {
       (old held).has(seen) or every each in arrivals.accepted { seen < each.observation.seen }
     }
   }
 
-  var batch = Batch { ..found, unsettled: found.unsettled + arrivals.unsettled }
+  var batch = Batch {
+    accepted: found.accepted,
+    rejected: found.rejected,
+    unsettled: found.unfinished + arrivals.unfinished,
+  }
 
   // A file that waited beside a rejected one would count toward a hold-down that spans it.
   if not batch.rejected.is_empty() {
@@ -245,17 +258,16 @@ fn settle(found: Batch, arrivals: Batch, edit held: HeldSince, now: MonotonicTim
 
   // A bad arrival may lack any key, and is rejected in the next round.
   if not arrivals.rejected.is_empty() { batch.unsettled.push(nothing_known) }
-  obstacle: Obstacle = if not batch.unsettled.is_empty() {
-    :unfinished_file
-  } else if arrivals.accepted.first() is some(oldest) {
-    :arrivals(oldest.observation.seen)
-  } else {
-    :nothing
-  }
-
-  hold_back(edit batch.accepted, obstacle, edit held, now)
+  hold_back(edit batch.accepted, obstacle_of(found, arrivals), edit held, now)
   batch.unsettled.extend(oldest_of_each_key_set(arrivals.accepted))
   batch
+}
+
+fn obstacle_of(found: Findings, arrivals: Findings) -> Obstacle {
+  if found.unfinished.size + arrivals.unfinished.size > 0 { return :unfinished_file }
+  if not arrivals.rejected.is_empty() { return :bad_arrival }
+  oldest = arrivals.accepted.first() else return :nothing
+  :whole_arrivals(oldest.observation.seen)
 }
 
 // The others would hold back no more, and each is compared with every file in the batch.
@@ -367,10 +379,11 @@ fn hold_back(
 
 fn is_due(seen: Moment, obstacle: Obstacle, held: HeldSince, now: MonotonicTime) -> Bool {
   match obstacle {
-    // It may lack a key whose hold-down a newer file would end, so it gets its time to finish.
-    :unfinished_file => has_waited(held, seen, now)
+    // Either may lack a key whose hold-down a newer file would end, so it gets time to be finished
+    // or rejected.
+    :unfinished_file | :bad_arrival => has_waited(held, seen, now)
     // If an earlier round found the file, this round has found all that arrived before it.
-    :arrivals(oldest) => seen < oldest or held.has(seen)
+    :whole_arrivals(oldest) => seen < oldest or held.has(seen)
     :nothing => true
   }
 }
