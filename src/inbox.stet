@@ -111,10 +111,9 @@ pub fn read_batch(folder: io.Folder, edit held: HeldSince, now: MonotonicTime) -
   settle(found, arrivals, edit held, now)
 }
 
-fn examine_all(folder: io.Folder, entries: [io.Entry]) -> Findings {
-  claim never uses files except [files.read]
-  claim if succeeds { is_in_order(result.accepted) }
-
+// Passes on one verdict at a time, in the listing's order, so that a caller keeps only what it
+// needs.
+fn examine_each(folder: io.Folder, entries: [io.Entry], handle: fn(take File, take Verdict)) {
   // It examines the *.keys files, and nothing else.
   claim before examine(_, file) { is_observation(file.name) }
   claim if succeeds {
@@ -125,6 +124,20 @@ fn examine_all(folder: io.Folder, entries: [io.Entry]) -> Findings {
     }
   }
 
+  for entry in entries {
+    if not is_observation(entry.name) or entry.stat.kind == :folder { continue }
+    file = File { name: entry.name, stat: entry.stat }
+    verdict = examine(folder, file)
+    handle(file, verdict)
+  }
+}
+
+fn examine_all(folder: io.Folder, entries: [io.Entry]) -> Findings {
+  claim never uses files except [files.read]
+  claim if succeeds { is_in_order(result.accepted) }
+  claim if succeeds { examine_each(_, entries) returned _ }
+  claim never uses examine except [examine_each]
+
   // Each observation is what `examine` made of its file.
   claim if succeeds {
     every each in result.accepted { examine(_, each.file) returned :accepted(each.observation) }
@@ -132,15 +145,7 @@ fn examine_all(folder: io.Folder, entries: [io.Entry]) -> Findings {
 
   // Every file that's still there is reported.
   claim if succeeds {
-    every examine(_, file) returned verdict {
-      match verdict {
-        :accepted(observation) => result.accepted.has(Accepted { file, observation })
-        :ahead(observation) => any each in result.rejected { each.keys == observation.keys }
-        :rejected(_) => result.rejected.size > 0
-        :unfinished(so_far) => result.unfinished.has(so_far)
-        :gone => true
-      }
-    }
+    every examine(_, file) returned verdict { result.reports(file, verdict) }
   }
 
   // No file is rejected, and none is unfinished, except on `examine`'s word.
@@ -158,31 +163,37 @@ fn examine_all(folder: io.Folder, entries: [io.Entry]) -> Findings {
   }
 
   var found = Findings {}
-  for entry in entries {
-    // The prover finds this by itself, but only after a long search.
-    invariant every examine(_, file) returned verdict {
-      if verdict is :accepted(observation) { found.accepted.has(Accepted { file, observation }) }
-    }
-
-    if not is_observation(entry.name) or entry.stat.kind == :folder { continue }
-    file = File { name: entry.name, stat: entry.stat }
-    match examine(folder, file) {
-      :accepted(observation) => found.accepted.push(Accepted { file, observation })
-      :ahead(Observation { seen, keys }) =>
-        found.rejected.push(Rejected { file, reason: "{seen} is in the future", keys })
-      :rejected(reason) => found.rejected.push(Rejected { file, reason })
-      :unfinished(so_far) => found.unfinished.push(so_far)
-      :gone => {}
-    }
-  }
+  examine_each(folder, entries, (file, verdict) => found.add(file, verdict))
+  prove every examine(_, file) returned verdict { found.reports(file, verdict) }
 
   spec unsorted = found.accepted
   found.accepted.sort_by(each => each.observation.seen)
 
-  // This step shortens the search too.
+  // This step shortens the search.
   prove every each in unsorted { found.accepted.has(each) }
 
   found
+}
+
+fn Findings.add(edit self, take file: File, take verdict: Verdict) {
+  match verdict {
+    :accepted(observation) => @accepted.push(Accepted { file, observation })
+    :ahead(Observation { seen, keys }) =>
+      @rejected.push(Rejected { file, reason: "{seen} is in the future", keys })
+    :rejected(reason) => @rejected.push(Rejected { file, reason })
+    :unfinished(so_far) => @unfinished.push(so_far)
+    :gone => {}
+  }
+}
+
+spec fn Findings.reports(self, file: File, verdict: Verdict) -> Bool {
+  match verdict {
+    :accepted(observation) => @accepted.has(Accepted { file, observation })
+    :ahead(observation) => any each in @rejected { each.keys == observation.keys }
+    :rejected(_) => @rejected.size > 0
+    :unfinished(so_far) => @unfinished.has(so_far)
+    :gone => true
+  }
 }
 
 // Decides which files to apply now. `arrivals` came while those that were `found` were being read,
@@ -307,17 +318,11 @@ spec fn stands_for(unsettled: [Observation], observation: Observation) -> Bool {
 pub fn waiting_revocations(folder: io.Folder) -> Map<KeyId, Dnskey> {
   claim never uses files except [files.read]
 
-  // It examines every *.keys file, and nothing else.
-  claim before examine(_, file) { is_observation(file.name) }
+  // It goes by the whole folder.
+  claim never uses examine except [examine_each]
   claim if succeeds { io.Folder.list(_, "") returned _ }
   claim if succeeds {
-    after io.Folder.list returned entries {
-      every entry in entries {
-        if is_observation(entry.name) and entry.stat.kind != :folder {
-          examine(_, File { name: entry.name, stat: entry.stat }) returned _
-        }
-      }
-    }
+    after io.Folder.list returned entries { examine_each(_, entries) returned _ }
   }
 
   // It has the revocations of the files that are well formed, whatever their dates, and no others.
@@ -336,14 +341,12 @@ pub fn waiting_revocations(folder: io.Folder) -> Map<KeyId, Dnskey> {
   }
 
   var revocations = Map<KeyId, Dnskey>()
-  for entry in folder.list() {
-    if not is_observation(entry.name) or entry.stat.kind == :folder { continue }
-    verdict = examine(folder, File { name: entry.name, stat: entry.stat })
-    if verdict is not :accepted(observation) | :ahead(observation) { continue }
+  examine_each(folder, folder.list(), (_, verdict) => {
+    if verdict is not :accepted(observation) | :ahead(observation) { return }
     for key in observation.keys {
       if key.flags.is_revoked { revocations[key.id] = key }
     }
-  }
+  })
 
   revocations
 }
