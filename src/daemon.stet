@@ -3,6 +3,8 @@ import error
 import file_watch
 import io
 import tasks
+import ./batching
+import ./clearing
 import ./dnskey { KeyId }
 import ./inbox
 import ./rollover { Policy }
@@ -40,7 +42,7 @@ pub fn run(inbox_path: Path, store: Store, policy: Policy) {
 
   // Each batch is applied as it was read, with the true time and the operator's settings.
   claim before update.apply(_, batch, now, settings) {
-    last inbox.read_batch returned found
+    last batching.read_batch returned found
       and identical(found, batch)
       and last Clock.now returned time
       and time == now
@@ -55,7 +57,7 @@ pub fn run(inbox_path: Path, store: Store, policy: Policy) {
   }
 
   // A file is only cleared away once its batch has been applied and the state saved.
-  claim before inbox.clear(_, batch) {
+  claim before clearing.clear(_, batch) {
     last update.apply(batch: applied) returned _
       and identical(applied, batch)
       and after update.apply returned _ { Store.commit returned _ }
@@ -64,9 +66,9 @@ pub fn run(inbox_path: Path, store: Store, policy: Policy) {
   // It never sits idle with the anchor file unchecked, or with a batch that it hasn't dealt with.
   claim before wait_for_change {
     Store.commit returned _
-      and last inbox.read_batch returned batch
+      and last batching.read_batch returned batch
       and (batch.is_empty()
-        or (last inbox.clear(_, cleared) returned _ and identical(cleared, batch)))
+        or (last clearing.clear(_, cleared) returned _ and identical(cleared, batch)))
   }
 
   // Nor does it sit idle without having checked for silence, once the batch was dealt with.
@@ -76,13 +78,13 @@ pub fn run(inbox_path: Path, store: Store, policy: Policy) {
   }
 
   claim before wait_for_change(_, limit) {
-    limit <= 10s and after inbox.read_batch returned _ { Silence.check returned _ }
+    limit <= 10s and after batching.read_batch returned _ { Silence.check returned _ }
   }
 
   claim before Silence.check(_, latest, has_unsettled, now) {
     last Store.commit(_, saved) returned _
       and latest == saved.latest
-      and last inbox.read_batch returned batch
+      and last batching.read_batch returned batch
       and has_unsettled == (batch.unsettled.size > 0)
       and last read_clocks returned time
       and time == now
@@ -92,7 +94,7 @@ pub fn run(inbox_path: Path, store: Store, policy: Policy) {
   var watch = inbox.watch(inbox_path)
   folder = io.Folder.open_to_edit(inbox_path)
   var tracker = store.resume()
-  var held = inbox.HeldSince()
+  var held = batching.HeldSince()
   var silence = Silence.new(policy.query_interval, read_clocks())
 
   // The last run may have stopped between saving the state and replacing the anchor file.
@@ -105,11 +107,11 @@ pub fn run(inbox_path: Path, store: Store, policy: Policy) {
 
     // A silence is only known up to the listing, however long the rest of the round takes.
     listed_at = read_clocks()
-    batch = inbox.read_batch(folder, edit held, listed_at.steady)
+    batch = batching.read_batch(folder, edit held, listed_at.steady)
     if is_first_round or not batch.is_empty() {
       update.apply(edit tracker, batch, Clock.now(), policy)
       store.commit(tracker)
-      inbox.clear(folder, batch)
+      clearing.clear(folder, batch)
     }
 
     is_first_round = false
@@ -127,7 +129,7 @@ fn read_clocks() -> Time {
 
 spec fn was_revoked(id: KeyId) -> Bool {
   (any Store.load returned some(saved) { saved.state_of(id).is_retired() })
-    or any inbox.read_batch returned batch { update.revokes(batch, id) }
+    or any batching.read_batch returned batch { update.revokes(batch, id) }
 }
 
 // The resolver finds the folder by its path, so nothing more will arrive in one that's elsewhere.

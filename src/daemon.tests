@@ -61,18 +61,18 @@ fn drop_files(arrivals: [Arrival], date: fn(Int) -> Moment) -> List<Dropped> {
   dropped
 }
 
-fn run_round(edit tracker: Tracker, edit held: inbox.HeldSince) {
+fn run_round(edit tracker: Tracker, edit held: batching.HeldSince) {
   folder = io.Folder.open_to_edit("in")
-  batch = inbox.read_batch(folder, edit held, Clock.monotonic())
+  batch = batching.read_batch(folder, edit held, Clock.monotonic())
   update.apply(edit tracker, batch, Clock.now(), two_hours)
-  inbox.clear(folder, batch)
+  clearing.clear(folder, batch)
 }
 
 // Every key has been waiting since hour 0, and was last seen at hour 1.
 fn halfway() -> Tracker {
   folder = io.Folder.open_or_create("in")
   for number in 0..=1 { folder.save("{number}.keys", key_set(hour(number), -1)) }
-  var tracker = Tracker.new(), held = inbox.HeldSince()
+  var tracker = Tracker.new(), held = batching.HeldSince()
   run_round(edit tracker, edit held)
   Log.lines.clear()
   tracker
@@ -80,7 +80,7 @@ fn halfway() -> Tracker {
 
 // No time passes, and a file is applied within two rounds, whatever goes on arriving.
 fn catch_up(edit tracker: Tracker, dropped: [Dropped]) {
-  var held = inbox.HeldSince()
+  var held = batching.HeldSince()
   while dropped.any(file => io.exists("in/{file.name}")) {
     next_listing = Fs.list_with_stat.calls.size
     for _ in 0..2 { run_round(edit tracker, edit held) }

@@ -3,20 +3,22 @@ import file_details
 import io
 import system { FakeDisk }
 import tasks
-import ./samples { revoked }
+import ./batching { Batch, HeldSince, read_batch }
+import ./clearing { clear }
+import ./samples { key, revoked }
 
 with Fs, Disk, FileInfo, FileControl = FakeDisk.new(), Clock = FakeClock.new()
 
-fn open_inbox() -> io.Folder { io.Folder.open_or_create("in") }
+pub fn open_inbox() -> io.Folder { io.Folder.open_or_create("in") }
 
-fn first_batch(folder: io.Folder) -> Batch {
+pub fn first_batch(folder: io.Folder) -> Batch {
   var held = HeldSince()
   read_batch(folder, edit held, Clock.monotonic())
 }
 
-fn seen_in(offset: Duration) -> Text { "seen {Clock.now() + offset}\n257 8 AAE=\nend\n" }
+pub fn seen_in(offset: Duration) -> Text { "seen {Clock.now() + offset}\n257 8 AAE=\nend\n" }
 
-fn accepted_names(batch: Batch) -> List<Text> { batch.accepted.map(each => each.file.name) }
+pub fn accepted_names(batch: Batch) -> List<Text> { batch.accepted.map(each => each.file.name) }
 
 fn reasons(batch: Batch) -> List<Text> { batch.rejected.map(each => each.reason.unquoted()) }
 
@@ -68,43 +70,6 @@ test "a file that can't be used is set aside" {
   expect folder.list_names() == ["rejected"] and folder.list_names("rejected").size == 5
 }
 
-test "a hard link to a file that was set aside before is set aside too" {
-  folder = open_inbox()
-  io.save("spooled", "nonsense\nend")
-  for _ in 0..2 {
-    file_details.make_hard_link("spooled", "in/a.keys")
-    clear(folder, first_batch(folder))
-    expect folder.list_names() == ["rejected"]
-  }
-}
-
-type Arrival = usable | malformed | symlink | pipe
-type Namesake = nothing | other_file | same_file | symlink
-
-test "a batch is read only once, whatever is in it and whatever was set aside before" {
-  folder = open_inbox()
-  arrival = each(Arrival.all)
-  match arrival {
-    :usable => folder.save("a.keys", seen_in(0s))
-    :malformed => folder.save("a.keys", "nonsense\nend")
-    :symlink => file_details.make_symlink("nowhere", "in/a.keys")
-    :pipe => file_details.make_pipe("in/a.keys", 0o600)
-  }
-
-  folder.make_folders("rejected")
-  match each(Namesake.all) {
-    :nothing => {}
-    :other_file => folder.save("rejected/a.keys", "older")
-    :same_file => file_details.make_hard_link("in/a.keys", "in/rejected/a.keys")
-    :symlink => file_details.make_symlink("../a.keys", "in/rejected/a.keys")
-  }
-
-  dropped = folder.stat("a.keys")
-  clear(folder, first_batch(folder))
-  expect first_batch(folder).is_empty()
-  if arrival != :usable { expect folder.stat("rejected/a.keys") == dropped }
-}
-
 test "an observation from the future is rejected" {
   folder = open_inbox()
   folder.save("a.keys", seen_in(5m))
@@ -129,87 +94,12 @@ test "an unfinished file gets a minute" {
   expect reasons(first_batch(folder)) == ["its last line isn't `end`"]
 }
 
-test "files wait a minute for an unfinished one, and then older ones go with them" {
-  folder = open_inbox()
-  var held = HeldSince()
-  folder.save("second.keys", seen_in(-2h))
-  _ = tasks.sleep(61s)
-  folder.save("half.keys", "")
-  expect read_batch(folder, edit held, Clock.monotonic()).is_empty()
-
-  _ = tasks.sleep(59s)
-  folder.save("half.keys", "")
-  folder.save("first.keys", seen_in(-3h))
-  folder.save("third.keys", seen_in(-1h))
-  folder.save("tied.keys", folder.read("second.keys"))
-  expect read_batch(folder, edit held, Clock.monotonic()).is_empty()
-
-  _ = tasks.sleep(1s)
-  expect accepted_names(read_batch(folder, edit held, Clock.monotonic()))
-    == ["first.keys", "second.keys", "tied.keys"]
-}
-
-test "no file waits beside a rejected one" {
-  folder = open_inbox()
-  folder.save("half.keys", "")
-  folder.save("whole.keys", seen_in(-1h))
-  folder.save("bad.keys", "nonsense\nend")
-  expect accepted_names(first_batch(folder)) == ["whole.keys"]
-}
-
-// The next listing finds just this file.
-fn miss_all_but(folder: io.Folder, name: Str) {
-  Fs.list_with_stat.answer_next(:ok(folder.list().filter(entry => entry.name == name)))
-}
-
-test "a file waits for one that the listing missed, be it older, unfinished or bad" {
-  folder = open_inbox()
-  var held = HeldSince()
-  folder.save("missed.keys", each(seen_in(-2h), "", "nonsense\nend", seen_in(1h)))
-  folder.save("found.keys", seen_in(-1h))
-  miss_all_but(folder, "found.keys")
-  batch = read_batch(folder, edit held, Clock.monotonic())
-  expect batch.is_empty() and batch.unsettled.size == 1
-
-  folder.save("missed.keys", seen_in(-2h))
-  expect accepted_names(read_batch(folder, edit held, Clock.monotonic()))
-    == ["missed.keys", "found.keys"]
-}
-
-test "a file that the listing missed isn't left to outlast a rejected one" {
-  folder = open_inbox()
-  folder.save("missed.keys", seen_in(-1h))
-  folder.save("bad.keys", "nonsense\nend")
-  miss_all_but(folder, "bad.keys")
-  batch = first_batch(folder)
-  expect accepted_names(batch) == ["missed.keys"] and batch.rejected.size == 1
-}
-
-test "a file that was still growing when it was listed is applied only once" {
-  folder = open_inbox()
-  folder.save("a.keys", "")
-  miss_all_but(folder, "a.keys")
-  folder.save("a.keys", seen_in(-1h))
-  expect first_batch(folder).is_empty()
-  expect accepted_names(first_batch(folder)) == ["a.keys"]
-}
-
 test "a file that's gone by the time it's read isn't held against any key" {
   folder = open_inbox()
   folder.save("a.keys", seen_in(0s))
   file = File { name: "a.keys", stat: folder.list()[0].stat }
   folder.remove("a.keys")
   expect examine(folder, file) is :gone
-}
-
-test "a file that was replaced after it was read isn't deleted or set aside" {
-  folder = open_inbox()
-  folder.save("a.keys", each(seen_in(-1h), "nonsense\nend"))
-  batch = first_batch(folder)
-  newer = seen_in(0s)
-  folder.save("a.keys", newer)
-  clear(folder, batch)
-  expect folder.read_text("a.keys") == newer
 }
 
 fn revoking(offset: Duration) -> Text { seen_in(offset).replace("end", "385 8 AAI=\nend") }

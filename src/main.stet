@@ -5,9 +5,9 @@ import file_details
 import io
 import ./adoption
 import ./anchor_file { Zone }
+import ./clearing
 import ./daemon
 import ./forgetting
-import ./inbox
 import ./rollover { Period, Policy }
 import ./store { Store }
 import ./tracker { Tracker }
@@ -39,14 +39,14 @@ claim never uses files except [
   files.read,
   Store.commit,
   Store.check_anchor_path,
-  inbox.clear,
+  clearing.clear,
   lock_state,
   io.Folder.open_to_edit,
 ]
 
 // The claims of these three cover every save and every deletion, since nothing else makes one.
 claim never uses Store.commit except [daemon.run, adoption.run, forgetting.run]
-claim never uses inbox.clear except [daemon.run]
+claim never uses clearing.clear except [daemon.run]
 
 // It runs once, under the lock, with the zone and the periods that the operator gave.
 claim before daemon.run(_, store, policy) {

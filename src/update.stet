@@ -1,8 +1,9 @@
 // Applies a batch of files to the tracker, and logs all that happens to its keys.
 import logging
+import ./batching { Batch }
 import ./dnskey { KeyId }
 import ./history { Event }
-import ./inbox { Accepted, Batch, Rejected }
+import ./inbox { Accepted, Rejected }
 import ./observation { Observation }
 import ./rollover { Policy, State }
 import ./tracker { Change, Tracker, event_of, is_revoked_in, lacks, vouches_for }
