@@ -112,6 +112,13 @@ test "a well-formed file's revocation is waiting, whatever its date and whatever
   expect folder.list_names() == ["a.keys", "b.keys"]
 }
 
+test "waiting revocations go by the files' names, and not by their dates" {
+  folder = open_inbox()
+  folder.save("a.keys", seen_in(each(-1h, 1h)).replace("257 8 AAE=", "385 8 AAI=\n385 8 AAE="))
+  folder.save("b.keys", seen_in(-2h).replace("257", "384"))
+  expect waiting_revocations(folder).values() == [revoked(2), key(1, 384)]
+}
+
 test "no revocation is waiting in a file that's unfinished, malformed, misnamed or set aside" {
   folder = open_inbox()
   folder.make_folders("rejected")
