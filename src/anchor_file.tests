@@ -1,5 +1,4 @@
 import ./dnskey { Flags }
-import ./histories { Step, Steps, anchors_of }
 import ./observation
 import ./samples { key, on_day, policy, revoked }
 
@@ -29,7 +28,7 @@ test "an adopted key's comment says so for as long as it's trusted" {
   for day in 0..=3 { _ = tracker.observe(on_day(day, [key(1)]), policy) }
   for number in 1..=4 { _ = tracker.adopt(key(u8(number))) }
   _ = tracker.observe(on_day(4, [key(1), key(2), revoked(4)]), policy)
-  expect states(tracker) == """
+  expect render_comments(tracker) == """
     ; key 1034: valid
     ; key 1035: valid (adopted)
     ; key 1036: missing (adopted)
@@ -57,49 +56,13 @@ test "a comment has the key's digest if its tag could mislead" {
   var tracker = Tracker.new()
   _ = tracker.observe(on_day(0, [revoked(1), revoked(3), key(4, 259)]), policy)
   _ = tracker.forget(key(1).id)
-  expect states(tracker) == """
+  expect render_comments(tracker) == """
     ; key 1036: revoked
     ;   sha256 6db30e2fb7935c220d3f694d4a9346fcb7a962e5b9510b39d64fd5d510097d94
     ; key 1039: add_pending since 2026-01-01T00:00:00.000Z
     ;   sha256 1659a8497af68ec24a9edc76e6b523df0cb3baaad2c2a138bd0d99420a578e0d
 
     """
-}
-
-test "a revocation isn't taken for that of another key with the same tag" {
-  twins = histories.trackers([Step { act: :adopt, which: 0 }, Step { act: :adopt, which: 1 }])
-  var first = copy twins[2], second = copy twins[2]
-  _ = first.revoke([Dnskey { ..revoked(0), id: histories.ids[0] }])
-  _ = second.revoke([Dnskey { ..revoked(0), id: histories.ids[1] }])
-  expect lost_revocations(anchors_of(first), second) == [1034]
-}
-
-// As earlier releases wrote it.
-fn without_digests(tracker: Tracker) -> Text {
-  anchors_of(tracker).lines().filter(line => not line.contains("sha256")).join("\n")
-}
-
-test "a file with no digests fits the state that it was made from, and none that revokes nothing" (
-  steps: Steps,
-) {
-  trackers = histories.trackers(steps)
-  for tracker in trackers {
-    text = without_digests(tracker)
-    expect lost_revocations(text, tracker).is_empty()
-    expect lost_revocations(text, trackers[0]).is_empty() == not text.contains(": re")
-  }
-}
-
-test "a file with no digests fits its state, even if one key has the tag that another used to" {
-  steps = [Step { act: :revoke_with_odd, which: 2 }, Step { act: :revoke_with_odd, which: 0 }]
-  tracker = histories.trackers(steps)[2]
-  expect lost_revocations(without_digests(tracker), tracker).is_empty()
-}
-
-test "a file with no digests fits a later state, in which a revoked key's flags have changed" {
-  steps = [Step { act: :revoke, which: 0 }, Step { act: :see_with_odd_flags, which: 0 }]
-  trackers = histories.trackers(steps)
-  expect lost_revocations(without_digests(trackers[1]), trackers[2]).is_empty()
 }
 
 test "there's no file without a trusted key" {

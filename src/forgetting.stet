@@ -1,7 +1,7 @@
 // Takes one key off the books, when the operator names it by its tag.
 import error
 import io
-import ./anchor_file
+import ./comments
 import ./dnskey { KeyId }
 import ./inbox
 import ./store { Store }
@@ -31,7 +31,7 @@ pub fn run(inbox_path: Path, store: Store, tag: u16) {
 
   claim before apply(tracker, _, is_left_over) {
     any io.read(path) returned contents {
-      path == store.anchor_path and is_left_over == anchor_file.is_left_over(contents, tracker, tag)
+      path == store.anchor_path and is_left_over == comments.is_left_over(contents, tracker, tag)
     } or not is_left_over
   }
 
@@ -48,7 +48,7 @@ pub fn run(inbox_path: Path, store: Store, tag: u16) {
   var tracker = store.resume()
   anchors = io.read(store.anchor_path) catch io.Error { reason: :missing, .. } { [] }
 
-  is_left_over = anchor_file.is_left_over(anchors, tracker, tag)
+  is_left_over = comments.is_left_over(anchors, tracker, tag)
   change = apply(edit tracker, tag, is_left_over) catch refusal {
     fail error.other("can't forget key {tag}: {refusal.message}")
   }

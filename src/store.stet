@@ -6,6 +6,7 @@ import json { Json }
 import logging
 import unix { FileControl, FileInfo }
 import ./anchor_file { Zone }
+import ./comments
 import ./tracker { Tracker }
 
 pub data Store { zone: Zone, state_path: Path, anchor_path: Path }
@@ -32,7 +33,7 @@ pub fn Store.resume(self) -> Tracker {
         or any io.read(path) returned contents {
           path == @anchor_path
             and (not contents.starts_with("; Written by holddown")
-              or anchor_file.lost_revocations(contents, saved).is_empty())
+              or comments.lost_revocations(contents, saved).is_empty())
         }
     }
   }
@@ -100,7 +101,7 @@ pub fn Store.check_fresh_start(self) {
 fn Store.check_revocations(self, tracker: Tracker) {
   anchors = io.read(@anchor_path) catch io.Error { reason: :missing, .. } { return }
   if not anchors.starts_with(anchor_file.mark) { return }
-  lost = anchor_file.lost_revocations(anchors, tracker)
+  lost = comments.lost_revocations(anchors, tracker)
   if lost.is_empty() { return }
 
   var message: LogLine = "the state is older than the anchor file: {@state_path.display()} lacks "
