@@ -46,9 +46,7 @@ pub fn run(inbox_path: Path, store: Store, tag: u16) {
   _watch = inbox.watch(inbox_path)
   _folder = io.Folder.open_to_read(inbox_path)
   var tracker = store.resume()
-  anchors = io.read(store.anchor_path) catch io.Error { reason: :missing, .. } { [] }
-
-  is_left_over = comments.is_left_over(anchors, tracker, tag)
+  is_left_over = comments.is_left_over(store.read_anchors(), tracker, tag)
   change = apply(edit tracker, tag, is_left_over) catch refusal {
     fail error.other("can't forget key {tag}: {refusal.message}")
   }

@@ -38,15 +38,15 @@ pub fn Store.resume(self) -> Tracker {
     }
   }
 
-  tracker = @load() else {
-    @check_fresh_start()
+  state = @load()
+  @check_against_anchors(state)
+  tracker = state else {
     logging.warn(
       "there's no saved state, so every key begins a hold-down, unless --adopt takes it from the anchor file"
     )
     return Tracker.new()
   }
 
-  @check_revocations(tracker)
   logging.info("resumed", [("latest_observation", "{tracker.latest}")])
   tracker
 }
@@ -84,32 +84,38 @@ pub fn Store.load(self) -> Tracker? {
   saved.tracker
 }
 
-// An anchor file that this program wrote shows that there was a state, which may have held
-// revocations. Only the operator may choose to forget them.
-pub fn Store.check_fresh_start(self) {
-  anchors = io.read(@anchor_path) catch io.Error { reason: :missing, .. } { return }
-  if not anchors.starts_with(anchor_file.mark) { return }
+// The anchor file's contents. A missing file reads as an empty one, but an unreadable one fails.
+pub fn Store.read_anchors(self) -> List<u8> {
+  io.read(@anchor_path) catch io.Error { reason: :missing, .. } { [] }
+}
 
+// An anchor file that this program wrote shows that there was a state, and some of the revocations
+// that it held. Only the operator may choose to forget them.
+fn Store.check_against_anchors(self, state: Tracker?) {
+  anchors = @read_anchors()
+  if not anchors.starts_with(anchor_file.mark) { return }
+  tracker = state else fail error.other(@missing_state_message())
+
+  // The state is saved first, so it can only lack one of them if it's an old copy. Using it would
+  // give that key its trust back.
+  lost = comments.lost_revocations(anchors, tracker)
+  if not lost.is_empty() { fail error.other(@old_state_message(lost)) }
+}
+
+fn Store.missing_state_message(self) -> LogLine {
   var message: LogLine = "the state is missing: there's no {@state_path.display()}, "
   message.add("but holddown wrote {@anchor_path.display()}. Removing that file's first line, ")
   message.add("`; Written by holddown`, starts afresh and forgets every revocation")
-  fail error.other(message)
+  message
 }
 
-// The state is saved first, so it can only lack one of the anchor file's revocations if it's an old
-// copy. Using it would give that key its trust back.
-fn Store.check_revocations(self, tracker: Tracker) {
-  anchors = io.read(@anchor_path) catch io.Error { reason: :missing, .. } { return }
-  if not anchors.starts_with(anchor_file.mark) { return }
-  lost = comments.lost_revocations(anchors, tracker)
-  if lost.is_empty() { return }
-
+fn Store.old_state_message(self, lost: [u16]) -> LogLine {
   var message: LogLine = "the state is older than the anchor file: {@state_path.display()} lacks "
   message.add("the revocation of key {lost[0]}")
   for tag in lost[1..] { message.add(", key {tag}") }
   message.add(", which {@anchor_path.display()} shows. Restore a newer state, or else remove both ")
   message.add("the state and the anchor file's first line, and use --adopt to start afresh")
-  fail error.other(message)
+  message
 }
 
 data Abandoned {}
@@ -211,8 +217,7 @@ fn Store.replace_anchors(self, text: Str) {
     io.save returned _ or any io.read returned found { found == text.bytes }
   }
 
-  current = io.read(@anchor_path) catch io.Error { reason: :missing, .. } { [] }
-  if current == text.bytes { return }
+  if @read_anchors() == text.bytes { return }
   io.save(@anchor_path, text)
   logging.info("replaced the anchor file")
 }

@@ -123,18 +123,20 @@ test "a state is refused just if the anchor file shows a revocation that it lack
 }
 
 test "a fresh start is refused only if the anchor file's first line is the program's own" {
-  root_store().check_fresh_start()
+  expect root_store().resume() == Tracker.new()
   Fs.files["anchors"] = copy each("", "; Mine.\n; Written by holddown. Edits will be lost.\n").bytes
-  root_store().check_fresh_start()
+  expect root_store().resume() == Tracker.new()
 
   root_store().commit(trusting([1]))
-  expect root_store().check_fresh_start() fails error.Error { .. }
+  io.remove("state.json")
+  expect root_store().resume() fails error.Error { .. }
 }
 
 test "an anchor file that can't be read isn't taken for the operator's own" {
   root_store().commit(trusting([1]))
+  if each(false, true) { io.remove("state.json") }
   Fs.denied = ["anchors"]
-  expect root_store().check_fresh_start() fails io.Error { reason: :denied, .. }
+  expect root_store().resume() fails io.Error { reason: :denied, .. }
 }
 
 test "checking the anchor file's path leaves no trace" {
