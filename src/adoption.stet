@@ -3,11 +3,11 @@ import error
 import io
 import ./dnskey { Dnskey, Flags, KeyId }
 import ./inbox
+import ./key_log { log_changes }
 import ./records { Record }
 import ./rollover { State }
 import ./store { Store }
 import ./tracker { Change, Tracker }
-import ./update
 
 table Outcome     | label: Str {
   revoked         | "revoked"
@@ -73,7 +73,7 @@ pub fn run(inbox_path: Path, store: Store) {
     fail error.other("no key would be trusted, so nothing was adopted")
   }
 
-  update.log_changes(report.changes)
+  log_changes(report.changes)
   store.commit(tracker)
   for _, fate in report.fates { Console.print("key {fate.key.tag()}: {fate.outcome.label}") }
 }

@@ -4,9 +4,9 @@ import io
 import ./comments
 import ./dnskey { KeyId }
 import ./inbox
+import ./key_log { log_changes }
 import ./store { Store }
 import ./tracker { Change, Tracker }
-import ./update
 
 table Refusal  | message: LogLine {
   unknown_tag  | "no key has that tag"
@@ -51,7 +51,7 @@ pub fn run(inbox_path: Path, store: Store, tag: u16) {
     fail error.other("can't forget key {tag}: {refusal.message}")
   }
 
-  if change is some(made) { update.log_changes([made]) }
+  if change is some(made) { log_changes([made]) }
   store.commit(tracker)
   Console.print("key {tag}: forgotten")
 }

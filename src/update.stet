@@ -4,9 +4,10 @@ import ./batching { Batch }
 import ./dnskey { KeyId }
 import ./history { Event }
 import ./inbox { Accepted, Rejected }
+import ./key_log { log_changes, log_observation, log_rejection }
 import ./observation { Observation }
 import ./rollover { Policy, State }
-import ./tracker { Change, Tracker, event_of, is_revoked_in, lacks, vouches_for }
+import ./tracker { Tracker, event_of, is_revoked_in, lacks, vouches_for }
 
 pub fn apply(edit tracker: Tracker, batch: Batch, now: Moment, policy: Policy) {
   proved require inbox.is_in_order(batch.accepted)
@@ -48,12 +49,7 @@ pub fn apply(edit tracker: Tracker, batch: Batch, now: Moment, policy: Policy) {
     }
   }
 
-  for rejected in batch.rejected {
-    logging.error("rejected a file", [
-      ("file", "{rejected.file.name}"),
-      reason_field(rejected.reason),
-    ])
-  }
+  for rejected in batch.rejected { log_rejection(rejected) }
 
   // After a spell with the date far in the future, every observation would otherwise be late.
   is_ahead = tracker.latest - now > policy.query_interval + inbox.max_clock_skew
@@ -219,37 +215,3 @@ spec fn is_listed_since(files: [Accepted], id: KeyId, since: Moment) -> Bool {
     file.observation.seen < since or not lacks(file.observation, id)
   }
 }
-
-fn log_observation(accepted: Accepted, latest: Moment) {
-  seen = accepted.observation.seen
-  fields: List<(LogLine, LogLine)> = [("file", "{accepted.file.name}"), ("seen", "{seen}")]
-  if seen > latest {
-    logging.info("observation", fields)
-  } else {
-    logging.warn("late observation", fields)
-  }
-}
-
-pub fn log_changes(changes: [Change]) {
-  for change in changes {
-    var fields: List<(LogLine, LogLine)> = [
-      ("key", "{change.key.tag()}"),
-      ("from", "{change.from.label()}"),
-      ("to", "{change.to.label()}"),
-      reason_field(change.reason.text()),
-    ]
-
-    // From now on, other tools will show the key by this tag.
-    if change.revoked_as is some(record) { fields.push(("revoked_tag", "{record.tag()}")) }
-
-    match (change.from, change.to) {
-      (:add_pending(_), :start | :add_pending(_)) if change.reason != :forgotten =>
-        logging.warn("hold-down restarted", fields)
-      (_, :missing | :revoked(_)) => logging.warn("key changed state", fields)
-      else => logging.info("key changed state", fields)
-    }
-  }
-}
-
-// Going by way of Text puts the sentence in quotes, so that the log reads it as one value.
-fn reason_field(reason: LogLine) -> (LogLine, LogLine) { ("reason", "{reason.unquoted()}") }
