@@ -84,7 +84,7 @@ pub fn Tracker.observe(
 ) -> List<Change> {
   // Every key takes one step, whether or not it's in the observation.
   claim every id: KeyId {
-    spec is_contested = any other in waiting { not vouches_for(other, id) }
+    spec is_contested = any other in waiting { lacks_or_revokes(other, id) }
     @standing(id)
       == (old self).standing(id).after_one(event_of(observation, id, is_contested, policy))
   }
@@ -270,14 +270,14 @@ fn listed_flags(keys: [Dnskey]) -> Map<KeyId, Flags> {
 // The listed keys that one of the waiting observations lacks or revokes.
 fn contested_keys(listed: Map<KeyId, Flags>, waiting: [Observation]) -> Set<KeyId> {
   claim every id, _ in listed {
-    result.has(id) == any other in waiting { not vouches_for(other, id) }
+    result.has(id) == any other in waiting { lacks_or_revokes(other, id) }
   }
 
   if waiting.is_empty() { return Set() }
   var in_all = listed
   for at, other in waiting {
     invariant every id, _ in listed {
-      in_all.has(id) == every earlier in waiting[..at] { vouches_for(earlier, id) }
+      in_all.has(id) == every earlier in waiting[..at] { not lacks_or_revokes(earlier, id) }
     }
 
     in_other = listed_flags(other.keys)
@@ -310,8 +310,7 @@ pub spec fn lacks(observation: Observation, id: KeyId) -> Bool {
   sighting_in(observation.keys, id) == :absent
 }
 
-// It lists the key as a trust anchor, and nowhere with the revoke bit.
-pub spec fn vouches_for(observation: Observation, id: KeyId) -> Bool {
-  (any key in observation.keys { key.id == id and key.flags.is_key_signing() })
-    and not is_revoked_in(observation.keys, id)
+// This is false only if it lists the key as a trust anchor, and nowhere with the revoke bit.
+pub spec fn lacks_or_revokes(observation: Observation, id: KeyId) -> Bool {
+  lacks(observation, id) or is_revoked_in(observation.keys, id)
 }

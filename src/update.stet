@@ -7,7 +7,7 @@ import ./inbox { Accepted, Rejected }
 import ./key_log { log_changes, log_observation, log_rejection }
 import ./observation { Observation }
 import ./rollover { Policy, State }
-import ./tracker { Tracker, event_of, is_revoked_in, lacks, vouches_for }
+import ./tracker { Tracker, event_of, is_revoked_in, lacks, lacks_or_revokes }
 
 pub fn apply(edit tracker: Tracker, batch: Batch, now: Moment, policy: Policy) {
   proved require inbox.is_in_order(batch.accepted)
@@ -146,7 +146,7 @@ fn still_waiting(batch: Batch, at: Int) -> List<Observation> {
 
   claim every id: KeyId {
     spec first = batch.accepted[at].observation
-    (not vouches_for(first, id) or any other in result { not vouches_for(other, id) })
+    (lacks_or_revokes(first, id) or any other in result { lacks_or_revokes(other, id) })
       == is_contested(batch, id, first.seen)
   }
 
@@ -182,8 +182,8 @@ spec fn file_events(files: [Accepted], batch: Batch, id: KeyId, policy: Policy) 
 
 spec fn is_contested(batch: Batch, id: KeyId, seen: Moment) -> Bool {
   (any file in batch.accepted {
-    file.observation.seen == seen and not vouches_for(file.observation, id)
-  }) or any so_far in batch.unsettled { so_far.seen <= seen and not vouches_for(so_far, id) }
+    file.observation.seen == seen and lacks_or_revokes(file.observation, id)
+  }) or any so_far in batch.unsettled { so_far.seen <= seen and lacks_or_revokes(so_far, id) }
 }
 
 spec fn closing_events(files: [Rejected], id: KeyId) -> [Event] {
@@ -200,14 +200,14 @@ pub spec fn revokes(batch: Batch, id: KeyId) -> Bool {
 }
 
 // The key could have been waiting for a hold-down by `end`, and no file from that time lacks it. An
-// unsettled file's revocation may never be applied, so such a file has to vouch for the key.
+// unsettled file's revocation may never be applied, so such a file mustn't revoke the key either.
 spec fn ends_hold_down(end: Moment, batch: Batch, id: KeyId, was: State, policy: Policy) -> Bool {
   ((was is :add_pending(since) and end - since >= policy.hold_down)
       or any first in batch.accepted { end - first.observation.seen >= policy.hold_down })
     and (every file in batch.accepted {
       if 0s <= end - file.observation.seen <= policy.hold_down { not lacks(file.observation, id) }
     })
-    and every so_far in batch.unsettled { so_far.seen > end or vouches_for(so_far, id) }
+    and every so_far in batch.unsettled { so_far.seen > end or not lacks_or_revokes(so_far, id) }
 }
 
 spec fn is_listed_since(files: [Accepted], id: KeyId, since: Moment) -> Bool {
