@@ -16,14 +16,18 @@ pub fn apply(edit tracker: Tracker, batch: Batch, now: Moment, policy: Policy) {
   claim every id: KeyId {
     tracker.standing(id)
       == (old tracker).standing(id).after(events_of(batch, id, old tracker.latest, now, policy))
+  } by {
+    spec was = (old tracker).standing(id)
+    spec opening = opening_events(batch, old tracker.latest, now, policy)
+    spec files = file_events(batch.accepted, batch, id, policy)
+    history.histories_join(was, opening, files)
+    history.histories_join(was, opening + files, closing_events(batch.rejected, id))
   }
 
   // These are the harms, stated without the state machine. No revocation is missed or forgotten,
   // however late it comes, and a key loses its trust in no other way.
   claim every id: KeyId {
-    spec was = (old tracker).state_of(id)
-    tracker.state_of(id).is_retired() == (was.is_retired() or revokes(batch, id))
-      and if was.is_trusted() and not revokes(batch, id) { tracker.state_of(id).is_trusted() }
+    follows_revocation((old tracker).state_of(id), tracker.state_of(id), revokes(batch, id))
   }
 
   // No wait goes on past a file that lacks the key.
@@ -33,12 +37,7 @@ pub fn apply(edit tracker: Tracker, batch: Batch, now: Moment, policy: Policy) {
 
   // No key is trusted ahead of a file that's dated within its hold-down and lacks or revokes it.
   claim every id: KeyId {
-    spec was = (old tracker).state_of(id)
-    if tracker.state_of(id).is_trusted() and not was.is_trusted() {
-      any last in batch.accepted {
-        ends_hold_down(last.observation.seen, batch, id, was, policy)
-      }
-    }
+    has_no_early_trust((old tracker).state_of(id), tracker.state_of(id), batch, id, policy)
   }
 
   // A rejected file may have lacked any key, so no key gains trust or goes on waiting.
@@ -50,6 +49,17 @@ pub fn apply(edit tracker: Tracker, batch: Batch, now: Moment, policy: Policy) {
   }
 
   for rejected in batch.rejected { log_rejection(rejected) }
+  begin_batch(edit tracker, batch, now, policy)
+  observe_all(edit tracker, batch, policy)
+  revoke_undated(edit tracker, batch.rejected)
+}
+
+// Deals with what interrupts the waits before any of the batch's observations counts.
+fn begin_batch(edit tracker: Tracker, batch: Batch, now: Moment, policy: Policy) {
+  claim every id: KeyId {
+    tracker.standing(id)
+      == (old tracker).standing(id).after(opening_events(batch, old tracker.latest, now, policy))
+  }
 
   // After a spell with the date far in the future, every observation would otherwise be late.
   is_ahead = tracker.latest - now > policy.query_interval + inbox.max_clock_skew
@@ -58,27 +68,39 @@ pub fn apply(edit tracker: Tracker, batch: Batch, now: Moment, policy: Policy) {
     log_changes(tracker.rewind(now - policy.query_interval))
   }
 
-  // A rejected file may have been seen at any time, so no wait can span any part of its batch.
-  has_rejected = not batch.rejected.is_empty()
-  if has_rejected { log_changes(tracker.end_waits(:rejected_file)) }
-  spec opened = tracker
-  for at, accepted in batch.accepted {
+  end_waits_if_rejected(edit tracker, batch)
+}
+
+// A rejected file may have been seen at any time, so no wait can span any part of its batch.
+fn end_waits_if_rejected(edit tracker: Tracker, batch: Batch) {
+  if not batch.rejected.is_empty() { log_changes(tracker.end_waits(:rejected_file)) }
+}
+
+// The invariants are `apply`'s claims, for the files so far.
+fn observe_all(edit tracker: Tracker, batch: Batch, policy: Policy) {
+  proved require inbox.is_in_order(batch.accepted)
+  claim every id: KeyId {
+    tracker.standing(id)
+      == (old tracker).standing(id).after(file_events(batch.accepted, batch, id, policy))
+  }
+
+  claim every id: KeyId {
+    spec is_revoked = is_revoked_by(batch.accepted, id)
+    follows_revocation((old tracker).state_of(id), tracker.state_of(id), is_revoked)
+  }
+
+  for at in 0..batch.accepted.size {
+    invariant every file in batch.accepted[..at] { file.observation.seen <= tracker.latest }
     invariant every id: KeyId {
       tracker.standing(id)
-        == opened.standing(id).after(file_events(batch.accepted[..at], batch, id, policy))
+        == (old tracker).standing(id).after(file_events(batch.accepted[..at], batch, id, policy))
     }
 
     invariant every id: KeyId {
-      spec was = (old tracker).state_of(id)
-      spec is_revoked = any file in batch.accepted[..at] {
-        is_revoked_in(file.observation.keys, id)
-      }
-
-      tracker.state_of(id).is_retired() == (was.is_retired() or is_revoked)
-        and if was.is_trusted() and not is_revoked { tracker.state_of(id).is_trusted() }
+      spec is_revoked = is_revoked_by(batch.accepted[..at], id)
+      follows_revocation((old tracker).state_of(id), tracker.state_of(id), is_revoked)
     }
 
-    invariant every file in batch.accepted[..at] { file.observation.seen <= tracker.latest }
     invariant every id: KeyId {
       if tracker.state_of(id) is :add_pending(since) {
         is_listed_since(batch.accepted[..at], id, since)
@@ -88,53 +110,40 @@ pub fn apply(edit tracker: Tracker, batch: Batch, now: Moment, policy: Policy) {
     }
 
     invariant every id: KeyId {
-      spec was = (old tracker).state_of(id)
-      if tracker.state_of(id).is_trusted() and not was.is_trusted() {
-        any last in batch.accepted {
-          ends_hold_down(last.observation.seen, batch, id, was, policy)
-        }
-      }
+      has_no_early_trust((old tracker).state_of(id), tracker.state_of(id), batch, id, policy)
     }
 
-    log_observation(accepted, tracker.latest)
-
-    // A late file gives no trust, so only the first file of each time has to look ahead.
-    is_new = accepted.observation.seen > tracker.latest
-    waiting = if is_new { still_waiting(batch, at) } else { [] }
-    log_changes(tracker.observe(accepted.observation, policy, waiting))
-    if has_rejected { log_changes(tracker.end_waits(:rejected_file)) }
+    observe_file(edit tracker, batch, at, policy)
   }
+}
 
-  spec observed = tracker
-  for at, rejected in batch.rejected {
-    invariant every id: KeyId {
-      tracker.standing(id) == observed.standing(id).after(closing_events(batch.rejected[..at], id))
-    }
-
-    invariant every id: KeyId {
-      if any file in batch.rejected[..at] { is_revoked_in(file.keys, id) } {
-        tracker.state_of(id).is_retired()
-      } else {
-        tracker.state_of(id) == observed.state_of(id)
-      }
-    }
-
-    log_changes(tracker.revoke(rejected.keys))
-  }
-
-  prove every id: KeyId {
+fn observe_file(edit tracker: Tracker, batch: Batch, at: Int, policy: Policy) {
+  proved require 0 <= at < batch.accepted.size and inbox.is_in_order(batch.accepted)
+  proved require every file in batch.accepted[..at] { file.observation.seen <= tracker.latest }
+  claim every id: KeyId {
+    spec event = file_event(batch.accepted[at], batch, id, policy)
+    spec observed = (old tracker).standing(id).after_one(event)
     tracker.standing(id)
-      == (old tracker).standing(id).after(events_of(batch, id, old tracker.latest, now, policy))
-  } by {
-    spec opening = opening_events(batch, old tracker.latest, now, policy)
-    spec files = file_events(batch.accepted, batch, id, policy)
-    history.histories_join((old tracker).standing(id), opening, files)
-    history.histories_join(
-      (old tracker).standing(id),
-      opening + files,
-      closing_events(batch.rejected, id),
-    )
+      == if batch.rejected.size > 0 { observed.after_one(:rejected_file) } else { observed }
   }
+
+  accepted = batch.accepted[at]
+  log_observation(accepted, tracker.latest)
+
+  // A late file gives no trust, so only the first file of each time has to look ahead.
+  is_new = accepted.observation.seen > tracker.latest
+  waiting = if is_new { still_waiting(batch, at) } else { [] }
+  log_changes(tracker.observe(accepted.observation, policy, waiting))
+  end_waits_if_rejected(edit tracker, batch)
+}
+
+// A file that was rejected only for its date still revokes keys.
+fn revoke_undated(edit tracker: Tracker, files: [Rejected]) {
+  claim every id: KeyId {
+    tracker.standing(id) == (old tracker).standing(id).after(closing_events(files, id))
+  }
+
+  for rejected in files { log_changes(tracker.revoke(rejected.keys)) }
 }
 
 // The observations that are no newer than the one at `at`, but come after it or are unsettled.
@@ -175,9 +184,13 @@ spec fn opening_events(batch: Batch, latest: Moment, now: Moment, policy: Policy
 
 spec fn file_events(files: [Accepted], batch: Batch, id: KeyId, policy: Policy) -> [Event] {
   files.flat_map(
-    file => [event_of(file.observation, id, is_contested(batch, id, file.observation.seen), policy)]
+    file => [file_event(file, batch, id, policy)]
       + event_if(batch.rejected.size > 0, :rejected_file)
   )
+}
+
+spec fn file_event(file: Accepted, batch: Batch, id: KeyId, policy: Policy) -> Event {
+  event_of(file.observation, id, is_contested(batch, id, file.observation.seen), policy)
 }
 
 spec fn is_contested(batch: Batch, id: KeyId, seen: Moment) -> Bool {
@@ -195,8 +208,32 @@ spec fn event_if(has_happened: Bool, event: Event) -> [Event] {
 }
 
 pub spec fn revokes(batch: Batch, id: KeyId) -> Bool {
-  (any file in batch.accepted { is_revoked_in(file.observation.keys, id) })
-    or any file in batch.rejected { is_revoked_in(file.keys, id) }
+  is_revoked_by(batch.accepted, id) or any file in batch.rejected { is_revoked_in(file.keys, id) }
+}
+
+spec fn is_revoked_by(files: [Accepted], id: KeyId) -> Bool {
+  any file in files { is_revoked_in(file.observation.keys, id) }
+}
+
+// A revocation retires the key for good, and nothing else retires it or ends its trust.
+spec fn follows_revocation(was: State, state: State, is_revoked: Bool) -> Bool {
+  state.is_retired() == (was.is_retired() or is_revoked)
+    and if was.is_trusted() and not is_revoked { state.is_trusted() }
+}
+
+// If the key has gained trust, one of the batch's files ended its hold-down.
+spec fn has_no_early_trust(
+  was: State,
+  state: State,
+  batch: Batch,
+  id: KeyId,
+  policy: Policy,
+) -> Bool {
+  if state.is_trusted() and not was.is_trusted() {
+    any last in batch.accepted {
+      ends_hold_down(last.observation.seen, batch, id, was, policy)
+    }
+  }
 }
 
 // The key could have been waiting for a hold-down by `end`, and no file from that time lacks it. An
