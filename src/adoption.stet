@@ -60,8 +60,6 @@ pub fn run(inbox_path: Path, store: Store) {
       and any _, entry in tracker.keys { entry.state.is_trusted() }
   }
 
-  // A folder that can't be watched would stop a normal start, so it stops this too.
-  _watch = inbox.watch(inbox_path)
   folder = io.Folder.open_to_read(inbox_path)
   var tracker = store.resume()
   listed = records.parse(store.zone, io.read(store.anchor_path)) catch records.BadLine(bad) {

@@ -3,7 +3,6 @@ import error
 import io
 import ./comments
 import ./dnskey { KeyId }
-import ./inbox
 import ./key_log { log_changes }
 import ./store { Store }
 import ./tracker { Change, Tracker }
@@ -14,7 +13,7 @@ table Refusal  | message: LogLine {
   none_trusted | "no key would be trusted, so the anchor file couldn't be rewritten"
 }
 
-pub fn run(inbox_path: Path, store: Store, tag: u16) {
+pub fn run(store: Store, tag: u16) {
   // Its only write is one commit, so it's all or nothing, and no waiting file is touched.
   claim never uses files except [files.read, Store.commit]
   claim Store.commit.calls.size <= 1 and apply.calls.size <= 1
@@ -42,9 +41,6 @@ pub fn run(inbox_path: Path, store: Store, tag: u16) {
       and any _, entry in tracker.keys { entry.state.is_trusted() }
   }
 
-  // These would stop a normal start. The anchor file is read now, while nothing has changed.
-  _watch = inbox.watch(inbox_path)
-  _folder = io.Folder.open_to_read(inbox_path)
   var tracker = store.resume()
   is_left_over = comments.is_left_over(store.read_anchors(), tracker, tag)
   change = apply(edit tracker, tag, is_left_over) catch refusal {

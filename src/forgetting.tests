@@ -1,5 +1,4 @@
-import system { Disks, FakeDisk }
-import unix { FakeWatch }
+import system { FakeDisk }
 import ./dnskey { Dnskey, KeyId }
 import ./histories { Steps, anchors_of }
 import ./samples { key, on_day, policy, revoked }
@@ -42,7 +41,7 @@ test "some other key has to be trusted, though it may be missing" {
 }
 
 fn is_forgotten(store: Store, tag: u16) -> Bool {
-  run("in", store, tag) catch error.Error(_) { return false }
+  run(store, tag) catch error.Error(_) { return false }
   true
 }
 
@@ -57,8 +56,7 @@ fn shown_with(tracker: Tracker, tag: u16) -> List<KeyId> {
 // Runs that were cut short can leave the anchor file any number of steps behind the state.
 test "however far behind the anchor file is, success means that the named key is gone from it" (
   steps: Steps,
-) with Fs, Disk, FileInfo, FileControl, Disks = FakeDisk.new(), Watch = FakeWatch.new() {
-  io.make_folders("in")
+) with Fs, Disk, FileInfo, FileControl = FakeDisk.new() {
   store = Store { zone: ".", state_path: "state.json", anchor_path: "anchors" }
   trackers = histories.trackers(steps)
   state = trackers[steps.size]

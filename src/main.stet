@@ -8,6 +8,7 @@ import ./anchor_file { Zone }
 import ./clearing
 import ./daemon
 import ./forgetting
+import ./inbox
 import ./rollover { Period, Policy }
 import ./store { Store }
 import ./tracker { Tracker }
@@ -71,7 +72,7 @@ claim before adoption.run(_, store) {
 // Likewise, a key is forgotten only if the operator named its tag.
 claim never uses Tracker.forget except [forgetting.run]
 
-claim before forgetting.run(_, store, tag) {
+claim before forgetting.run(store, tag) {
   forgetting.run never called and lock_state returned _ and any cli.read<Options> returned options {
     options.forget == tag and store.zone == options.zone
   }
@@ -112,10 +113,14 @@ fn run(options: Options) -> u8 {
 
   policy = Policy { hold_down: options.hold_down, query_interval: options.query_interval }
   store.check_anchor_path()
+
+  // Whatever stops the daemon stops the other two, though they don't watch the folder.
+  if options.adopt or options.forget is not none { inbox.check_path(inbox_path) }
+
   if options.adopt {
     adoption.run(inbox_path, store)
   } else if options.forget is some(tag) {
-    forgetting.run(inbox_path, store, tag)
+    forgetting.run(store, tag)
   } else {
     daemon.run(inbox_path, store, policy)
   }
