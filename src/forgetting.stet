@@ -54,7 +54,7 @@ pub fn run(store: Store, tag: u16) {
 
 // A run that's stopped between saving the state and replacing the anchor file leaves the tag over
 // in that file. There's then no change to make, and only the file to rewrite.
-fn apply(edit tracker: Tracker, tag: u16, is_left_over: Bool = false) -> Change? {
+fn apply(edit tracker: Tracker, tag: u16, is_left_over: Bool) -> Change? {
   // It succeeds exactly if one key has the tag or it's left over, and some other key is trusted.
   spec is_one_key = any id: KeyId {
     every other: KeyId { has_tag(old tracker, other, tag) == (other == id) }
@@ -84,15 +84,18 @@ fn apply(edit tracker: Tracker, tag: u16, is_left_over: Bool = false) -> Change?
       and tracker.state_of(id).is_retired() == was.is_retired()
   }
 
-  id = find_key(tracker, tag)
-  if id is none and not is_left_over { fail Refusal.unknown_tag }
+  named = find_key(tracker, tag)
+  if named is none and not is_left_over { fail Refusal.unknown_tag }
 
   // Otherwise the old anchor file would stay, and the resolver would go on trusting what it lists.
-  if not tracker.keys.any((other, entry) => other != id and entry.state.is_trusted()) {
+  if not tracker.keys.any((id, entry) => id != named and entry.state.is_trusted()) {
     fail Refusal.none_trusted
   }
 
-  tracker.forget(try id)
+  match named {
+    some(id) => tracker.forget(id)
+    none => none  // The tag is left over, so the state is right already.
+  }
 }
 
 fn find_key(tracker: Tracker, tag: u16) -> KeyId? {

@@ -11,33 +11,38 @@ fn after_hold_down(keys: List<Dnskey>) -> Tracker {
   tracker
 }
 
+// As when the anchor file is up to date.
+fn forget_tag(edit tracker: Tracker, tag: u16) -> Change? {
+  apply(edit tracker, tag, is_left_over: false)
+}
+
 test "a revoked key goes by the tag in its comment, and only until it's forgotten" {
   var tracker = after_hold_down([key(1), revoked(2)])
-  expect apply(edit tracker, revoked(2).tag()) fails :unknown_tag
-  expect apply(edit tracker, 1035)?.key == key(2)
-  expect apply(edit tracker, 1035) fails :unknown_tag
+  expect forget_tag(edit tracker, revoked(2).tag()) fails :unknown_tag
+  expect forget_tag(edit tracker, 1035)?.key == key(2)
+  expect forget_tag(edit tracker, 1035) fails :unknown_tag
 }
 
 test "a tag that two keys share is refused, even if one is revoked" {
   var tracker = after_hold_down([each(key(1), revoked(1)), twin, key(2)])
-  expect apply(edit tracker, 1034) fails :shared_tag
+  expect forget_tag(edit tracker, 1034) fails :shared_tag
 }
 
 test "a revoked key that was forgotten shares its tag with no other" {
   var tracker = after_hold_down([revoked(1), key(2)])
-  _ = apply(edit tracker, 1034)
+  _ = forget_tag(edit tracker, 1034)
   _ = tracker.adopt(twin)
-  expect apply(edit tracker, 1034)?.key == twin
+  expect forget_tag(edit tracker, 1034)?.key == twin
 }
 
 test "some other key has to be trusted, though it may be missing" {
   var tracker = after_hold_down([key(1), revoked(2)])
   _ = tracker.observe(on_day(4, [key(3), key(4)]), policy)
-  expect apply(edit tracker, 1034) fails :none_trusted
-  expect apply(edit tracker, 1037)?.key == key(4)
+  expect forget_tag(edit tracker, 1034) fails :none_trusted
+  expect forget_tag(edit tracker, 1037)?.key == key(4)
 
   _ = tracker.revoke([revoked(1)])
-  expect apply(edit tracker, u16(each(1034..=1036))) fails :none_trusted
+  expect forget_tag(edit tracker, u16(each(1034..=1036))) fails :none_trusted
 }
 
 fn is_forgotten(store: Store, tag: u16) -> Bool {
