@@ -19,7 +19,7 @@ table Outcome     | label: Str {
 // `key` is the key's first record, without the revoke bit.
 data Fate { key: Dnskey, outcome: Outcome }
 
-data Report {
+data Adoption {
   fates: Map<KeyId, Fate>,  // in order of first appearance
   changes: List<Change>,
 }
@@ -66,18 +66,18 @@ pub fn run(inbox_path: Path, store: Store) {
     fail error.other("{store.anchor_path.display()}: {bad}")
   }
 
-  report = apply(edit tracker, listed, inbox.waiting_revocations(folder))
+  adoption = apply(edit tracker, listed, inbox.waiting_revocations(folder))
   if not tracker.keys.any((_, entry) => entry.state.is_trusted()) {
     fail error.other("no key would be trusted, so nothing was adopted")
   }
 
-  log_changes(report.changes)
+  log_changes(adoption.changes)
   store.commit(tracker)
-  for _, fate in report.fates { Console.print("key {fate.key.tag()}: {fate.outcome.label}") }
+  for _, fate in adoption.fates { Console.print("key {fate.key.tag()}: {fate.outcome.label}") }
 }
 
 // `waiting` has a record with the revoke bit for each key that a waiting observation would revoke.
-fn apply(edit tracker: Tracker, listed: [Record], waiting: Map<KeyId, Dnskey>) -> Report {
+fn apply(edit tracker: Tracker, listed: [Record], waiting: Map<KeyId, Dnskey>) -> Adoption {
   proved require every id, key in waiting { key.id == id and key.flags.is_revoked }
 
   // Each of the file's keys gets the first outcome that fits, and no other key gets one.
@@ -156,7 +156,7 @@ fn apply(edit tracker: Tracker, listed: [Record], waiting: Map<KeyId, Dnskey>) -
     fates[id] = Fate { key, outcome }
   }
 
-  Report { fates, changes }
+  Adoption { fates, changes }
 }
 
 table decide(state: State, is_pending: Bool) -> Outcome {

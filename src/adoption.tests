@@ -21,17 +21,19 @@ fn states(tracker: Tracker) -> List<State> {
   numbers.map(number => tracker.state_of(key(number).id))
 }
 
-fn outcomes(report: Report) -> List<Outcome> { report.fates.values().map(fate => fate.outcome) }
+fn outcomes(adoption: Adoption) -> List<Outcome> {
+  adoption.fates.values().map(fate => fate.outcome)
+}
 
 fn plain_records() -> List<Record> { numbers.map(number => Record { key: key(number) }) }
 
 test "a key is adopted unless it's revoked or trusted already" {
   var tracker = in_every_state()
-  report = apply(edit tracker, plain_records(), Map())
-  expect outcomes(report)
+  adoption = apply(edit tracker, plain_records(), Map())
+  expect outcomes(adoption)
     == [:trusted_already, :trusted_already, :revoked, :revoked, :adopted, :adopted]
   expect states(tracker) == [:valid, :missing, :revoked(day(7)), :removed, :valid, :valid]
-  expect report.changes.map(change => (change.key, change.reason))
+  expect adoption.changes.map(change => (change.key, change.reason))
     == [(key(5), :adopted), (key(6), :adopted)]
 }
 
@@ -47,16 +49,16 @@ test "one pending record, first or last, leaves a key's state as it was" {
 test "a revocation comes first, wherever it is and whatever the key's state" {
   var tracker = in_every_state()
   revocations = numbers.map(number => Record { key: revoked(number), is_pending: true })
-  report = match each(0..3) {
+  adoption = match each(0..3) {
     0 => apply(edit tracker, plain_records() + revocations, Map())
     1 => apply(edit tracker, revocations + plain_records(), Map())
     else => apply(edit tracker, plain_records(), Map.of(revocations, one => (one.key.id, one.key)))
   }
 
-  expect report.fates.values()
+  expect adoption.fates.values()
     == numbers.map(number => Fate { key: key(number), outcome: :revoked })
   expect states(tracker).all(state => state.is_retired())
-  expect report.changes.map(change => change.revoked_as)
+  expect adoption.changes.map(change => change.revoked_as)
     == [revoked(1), revoked(2), revoked(5), revoked(6)]
 }
 
@@ -69,9 +71,9 @@ test "keys that aren't in the file keep their state" {
 test "a waiting revocation counts for a key that isn't in the file only if it's trusted" {
   var tracker = in_every_state()
   waiting = Map.of(numbers, number => (key(number).id, revoked(number)))
-  report = apply(edit tracker, [Record { key: key(7) }], waiting)
-  expect outcomes(report) == [:adopted]
-  expect report.changes.filter_map(change => change.revoked_as) == [revoked(1), revoked(2)]
+  adoption = apply(edit tracker, [Record { key: key(7) }], waiting)
+  expect outcomes(adoption) == [:adopted]
+  expect adoption.changes.filter_map(change => change.revoked_as) == [revoked(1), revoked(2)]
   expect states(tracker)[..2] == [:revoked(day(7)), :revoked(day(7))]
   expect states(tracker)[2..] == states(in_every_state())[2..] and tracker.latest == day(7)
 }

@@ -46,7 +46,8 @@ pub spec fn Standing.after_one(self, event: Event) -> Standing {
   }
 }
 
-// Where a key stands if this is all that has ever happened.
+// Where a key stands if this is all that has ever happened. `Tracker.new` claims to begin the same
+// way, which pins its `no_observation_yet` to the epoch.
 pub spec fn outcome(history: [Event]) -> Standing {
   Standing { state: :start, latest: Moment.epoch() }.after(history)
 }

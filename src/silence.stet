@@ -2,6 +2,7 @@
 import logging
 import ./inbox
 import ./rollover { Period }
+import ./tracker { no_observation_yet }
 
 // A reading of both clocks. Observations are dated by the first, and the second can't be set back.
 pub data Time { wall: Moment, steady: MonotonicTime }
@@ -10,17 +11,17 @@ type Alarm = off | put_off(since: MonotonicTime) | raised(at: MonotonicTime)
 
 pub type Silence {
   query_interval: Period,
-  latest: Moment,  // the tracker's, which is the epoch until there's an observation
+  latest: Moment,  // the tracker's
   since: Time,     // when the silence began
   alarm: Alarm,
 }
-  claim @latest == Moment.epoch() or @since.wall == @latest
+  claim @latest == no_observation_yet or @since.wall == @latest
 
 pub fn Silence.new(query_interval: Period, started: Time) -> Silence {
-  claim result.query_interval == query_interval and result.latest == Moment.epoch()
+  claim result.query_interval == query_interval and result.latest == no_observation_yet
   claim result.since == started and result.alarm == :off
 
-  Silence { query_interval, latest: Moment.epoch(), since: started, alarm: :off }
+  Silence { query_interval, latest: no_observation_yet, since: started, alarm: :off }
 }
 
 // Logs the alarm if it's due. `latest` is the time of the newest observation.
@@ -87,7 +88,7 @@ fn Silence.length(self, now: Time) -> Duration {
 }
 
 fn Silence.raise_alarm(self) {
-  if @latest == Moment.epoch() {
+  if @latest == no_observation_yet {
     logging.error("ALARM: observations have stopped, and there has been no observation yet", [
       ("started", "{@since.wall}"),
     ])

@@ -5,6 +5,10 @@ import ./history { Event, Report, Standing }
 import ./observation { Observation }
 import ./rollover { Policy, Reason, Sighting, State }
 
+// What a tracker has for the time of its newest observation, until there is one. Saved states hold
+// this value, so it can't change.
+pub const no_observation_yet = Moment.epoch()
+
 pub data Entry {
   flags: OtherBits,
   state: State,
@@ -13,7 +17,7 @@ pub data Entry {
 }
 
 pub type Tracker {
-  // The time of the newest observation.
+  // The time of the newest observation, or `no_observation_yet`.
   pub readonly latest: Moment,
   // A removed key stays here forever, so that it can't come back as a new one.
   pub readonly keys: Map<KeyId, Entry>,
@@ -38,7 +42,7 @@ pub data Change {
 pub fn Tracker.new() -> Tracker {
   claim every id: KeyId { result.standing(id) == history.outcome([]) }
 
-  Tracker { latest: Moment.epoch(), keys: Map() }
+  Tracker { latest: no_observation_yet, keys: Map() }
 }
 
 pub fn Tracker.state_of(self, id: KeyId) -> State { state_in(@keys, id) }
