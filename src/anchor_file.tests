@@ -16,7 +16,7 @@ test "valid and missing keys get records, and the others only get comments" {
     ; key 1035: missing
     ; key 1036: revoked
     ; key 1037: removed
-    ; key 1038: add_pending since 2026-01-05T00:00:00.000Z
+    ; key 1038: add_pending since 2020-01-05T00:00:00.000Z
     example. IN DNSKEY 257 3 8 AAE= ; key 1034
     example. IN DNSKEY 257 3 8 AAI= ; key 1035
 
@@ -59,7 +59,7 @@ test "a comment has the key's digest if its tag could mislead" {
   expect render_comments(tracker) == """
     ; key 1036: revoked
     ;   sha256 6db30e2fb7935c220d3f694d4a9346fcb7a962e5b9510b39d64fd5d510097d94
-    ; key 1039: add_pending since 2026-01-01T00:00:00.000Z
+    ; key 1039: add_pending since 2020-01-01T00:00:00.000Z
     ;   sha256 1659a8497af68ec24a9edc76e6b523df0cb3baaad2c2a138bd0d99420a578e0d
 
     """
@@ -83,7 +83,7 @@ fn keys_in(text: Str) -> List<Dnskey> {
     "{flags} {algorithm} {public_key}\n"
   })
 
-  observation.parse("seen 2026-01-01T00:00:00Z\n{lines.join("")}end").keys
+  observation.parse("seen 2020-01-01T00:00:00Z\n{lines.join("")}end").keys
 }
 
 test "whatever the state, the file reads back as just the trusted keys" (tracker: Tracker) {

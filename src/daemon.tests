@@ -3,6 +3,7 @@
 import clock { FakeClock }
 import codec
 import system { FakeDisk, FakeLog }
+import ./samples { day }
 
 with Fs, Disk, FileInfo, FileControl = FakeDisk.new(), Clock = FakeClock.new(), Log = FakeLog.new()
 
@@ -24,11 +25,11 @@ data Dropped {
   listing: Int,  // the first one that's sure to find it
 }
 
-fn hour(number: Int) -> Moment { Moment.from_seconds(1_577_836_800) + 1h * number }
+fn hour(number: Int) -> Moment { day(0) + 1h * number }
 
 // There are eight keys, and each file lacks or revokes the one with its own number. Key n has the
 // tag 1033 + n.
-fn key_set(seen: Moment, number: Int, is_revoking: Bool = false) -> Text {
+fn file_against(seen: Moment, number: Int, is_revoking: Bool = false) -> Text {
   var text = "seen {seen}\n"
   for key in u8(0)..8 {
     if key != number or is_revoking { text.add("257 8 {codec.base64([0, key])}\n") }
@@ -45,7 +46,7 @@ fn drop_files(arrivals: [Arrival], date: fn(Int) -> Moment) -> List<Dropped> {
   var listing = Fs.list_with_stat.calls.size + 1
   for number, arrival in arrivals {
     (name, seen) = ("{number}.keys", date(number))
-    folder.save(name, key_set(seen, number, arrival.is_revoking))
+    folder.save(name, file_against(seen, number, arrival.is_revoking))
     dropped.push(Dropped { name, seen, listing })
 
     entry = io.Entry { name, stat: folder.stat(name) else panic("it was just saved") }
@@ -71,7 +72,7 @@ fn run_round(edit tracker: Tracker, edit held: batching.HeldSince) {
 // Every key has been waiting since hour 0, and was last seen at hour 1.
 fn halfway() -> Tracker {
   folder = io.Folder.open_or_create("in")
-  for number in 0..=1 { folder.save("{number}.keys", key_set(hour(number), -1)) }
+  for number in 0..=1 { folder.save("{number}.keys", file_against(hour(number), -1)) }
   var tracker = Tracker.new(), held = batching.HeldSince()
   run_round(edit tracker, edit held)
   Log.lines.clear()

@@ -5,9 +5,9 @@ import ./rollover { Policy }
 
 pub const policy = Policy { hold_down: 72h, query_interval: 24h }
 
-pub fn day(number: Int) -> Moment { Moment.from_seconds(1_767_225_600) + 24h * number }
+// Day 0 is the first of January 2020.
+pub fn day(number: Int) -> Moment { Moment.from_seconds(1_577_836_800) + 24h * number }
 
-// Day 0 is the first of January 2026.
 pub fn on_day(number: Int, keys: List<Dnskey>) -> Observation {
   Observation { seen: day(number), keys }
 }

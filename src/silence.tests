@@ -1,8 +1,9 @@
 import system { FakeLog }
+import ./samples { day }
 
 with Log = FakeLog.new()
 
-const noon = Moment.from_seconds(1_767_268_800)
+const noon = day(0) + 12h
 
 fn after(time: Duration) -> Time {
   Time { wall: noon + time, steady: MonotonicTime.distant_past() + time }

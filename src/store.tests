@@ -28,7 +28,7 @@ test "the state reads back as it was saved" (tracker: Tracker) {
 
 test "a state from before keys could be adopted still loads" {
   io.save("state.json", concat([
-    `{"zone":".","tracker":{"latest":"2026-01-04T00:00:00.000Z","keys":[`,
+    `{"zone":".","tracker":{"latest":"2020-01-04T00:00:00.000Z","keys":[`,
     `[{"algorithm":8,"public_key":"AAE="},{"flags":257,"state":"valid"}]]}}`,
   ]))
   expect root_store().load() == trusting([1])
@@ -36,7 +36,7 @@ test "a state from before keys could be adopted still loads" {
 
 test "a state from before keys could be forgotten still loads, and hides no key" {
   io.save("state.json", concat([
-    `{"zone":".","tracker":{"latest":"2026-01-04T00:00:00.000Z","keys":[`,
+    `{"zone":".","tracker":{"latest":"2020-01-04T00:00:00.000Z","keys":[`,
     `[{"algorithm":8,"public_key":"AAE="},{"flags":257,"state":"removed","is_adopted":true}]]}}`,
   ]))
   expect root_store().resume().keys[key(1).id].is_shown()

@@ -86,7 +86,7 @@ test "every restart of a hold-down is logged with its reason" {
   expect logged("warn: ") == """
     {restarted} to="add_pending" reason="a gap of 48h0m0s exceeded the query interval"
     {restarted} to="start" reason="it was absent from an observation"
-    warn: late observation file="a.keys" seen=2026-01-06T00:00:00.000Z
+    warn: late observation file="a.keys" seen=2020-01-06T00:00:00.000Z
     {restarted} to="start" reason="it was absent from an observation that came late"
     {restarted} to="start" reason="it may have been absent from an observation that was rejected"
     """

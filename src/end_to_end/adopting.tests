@@ -4,9 +4,10 @@ import io
 import sim
 import server/scenarios { read_file, start_command, wait, write_file }
 import ../main { on_machine }
+import ../samples { day }
 import ./machine {
-  add_line, adopt, anchor_text, anchors, daily, date, day, expect_adoption, expect_refusal,
-  has_comment, key_a, key_a_revoked, key_b, key_c, key_set, observe_day, record, remove_first_line,
+  add_line, adopt, anchor_text, anchors, daily, date, expect_adoption, expect_refusal, has_comment,
+  key_a, key_a_revoked, key_b, key_c, key_set, observe_day, record, remove_first_line,
   silence_alarm, start, start_on_day_3, stop, write_records,
 }
 

@@ -4,8 +4,9 @@ import io
 import sim
 import server/scenarios { read_file, run_command, start_command, wait, write_file }
 import ../main { on_machine }
+import ../samples { day }
 import ./machine {
-  add_line, adopt, adopt_keys, anchor_text, anchors, apply_day, daily, day, expect_adoption,
+  add_line, adopt, adopt_keys, anchor_text, anchors, apply_day, daily, expect_adoption,
   expect_forgotten, expect_refusal, forget, has_comment, key_a, key_a_revoked, key_b, key_c, key_d,
   key_set, mentions, observe_day, record, remove_first_line, silence_alarm, start, start_on_day_3,
   stop,

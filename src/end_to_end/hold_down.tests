@@ -1,10 +1,11 @@
 // How a key earns trust and loses it, across restarts, changed settings and failures.
 import server/scenarios { move_clock, read_file, start_command, wait, write_file }
 import ../main { on_machine }
+import ../samples { day }
 import ./machine {
-  adopt_keys, anchors, daily, day, drop_observation, has_comment, hourly, key_a, key_a_revoked,
-  key_b, key_set, new_key, observe_day, observe_hourly, old_key, old_key_revoked, start,
-  start_on_day_3, stop,
+  adopt_keys, anchors, daily, drop_observation, has_comment, hourly, key_a, key_a_revoked, key_b,
+  key_set, new_key, observe_day, observe_hourly, old_key, old_key_revoked, start, start_on_day_3,
+  stop,
 }
 
 test "a key is rolled" with scenarios {

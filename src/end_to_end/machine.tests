@@ -3,6 +3,7 @@ import io
 import server/scenarios {
   CommandResult, HostProcess, checkpoint, read_file, run_command, start_command, wait, write_file,
 }
+import ../samples { day }
 
 pub const paths = "--observations in --state state --anchors anchors"
 
@@ -40,8 +41,6 @@ pub fn stop(process: HostProcess) {
 }
 
 pub fn date() -> Moment { Moment.from_ms(checkpoint().at) }
-
-pub fn day(number: Int) -> Moment { Moment.from_seconds(1_577_836_800) + 24h * number }
 
 pub fn key_set(seen: Moment, keys: [Str]) -> Text { "seen {seen}\n{keys.join("\n")}\nend\n" }
 

@@ -1,9 +1,10 @@
 // Observations that can't be used, and what still counts in them.
 import server/scenarios { read_file, run_command, wait, write_file }
 import ../main { on_machine }
+import ../samples { day }
 import ./machine {
-  anchors, daily, date, day, drop_observation, hourly, key_a, key_a_revoked, key_b, key_set,
-  new_key, observe_day, observe_hourly, old_key, old_key_revoked, start, start_on_day_3, stop,
+  anchors, daily, date, drop_observation, hourly, key_a, key_a_revoked, key_b, key_set, new_key,
+  observe_day, observe_hourly, old_key, old_key_revoked, start, start_on_day_3, stop,
 }
 
 test "a revocation counts if its file's only fault is a date that's too far ahead" with scenarios {

@@ -4,10 +4,11 @@ import io
 import system { FileTime }
 import server/scenarios { move_clock, read_file, wait, write_file }
 import ../main { on_machine }
+import ../samples { day }
 import ./machine {
-  adopt_keys, anchors, daily, date, day, drop_observation, has_comment, hourly, key_a,
-  key_a_revoked, key_b, key_c, key_c_revoked, key_set, new_key, observe_day, observe_hourly,
-  old_key, old_key_revoked, start, start_on_day_3, stop,
+  adopt_keys, anchors, daily, date, drop_observation, has_comment, hourly, key_a, key_a_revoked,
+  key_b, key_c, key_c_revoked, key_set, new_key, observe_day, observe_hourly, old_key,
+  old_key_revoked, start, start_on_day_3, stop,
 }
 
 fn move_in(name: Str, contents: Str, modified: Moment) {
