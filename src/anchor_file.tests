@@ -1,14 +1,11 @@
 import ./dnskey { Flags }
 import ./observation
-import ./samples { key, on_day, policy, revoked }
+import ./samples { after_hold_down, key, on_day, policy, revoked, see }
 
 test "valid and missing keys get records, and the others only get comments" {
   var tracker = Tracker.new()
   _ = tracker.observe(on_day(0, [key(1), key(2), key(3), revoked(4)]), policy)
-  for day in 1..=3 {
-    _ = tracker.observe(on_day(day, [key(1), key(2), key(3)]), policy)
-  }
-
+  see(edit tracker, 1, 3, [key(1), key(2), key(3)])
   _ = tracker.observe(on_day(4, [key(1), revoked(3), key(5)]), policy)
   expect render("example.", tracker) == """
     ; Written by holddown. Edits will be lost.
@@ -24,8 +21,7 @@ test "valid and missing keys get records, and the others only get comments" {
 }
 
 test "an adopted key's comment says so for as long as it's trusted" {
-  var tracker = Tracker.new()
-  for day in 0..=3 { _ = tracker.observe(on_day(day, [key(1)]), policy) }
+  var tracker = after_hold_down([key(1)])
   for number in 1..=4 { _ = tracker.adopt(key(u8(number))) }
   _ = tracker.observe(on_day(4, [key(1), key(2), revoked(4)]), policy)
   expect render_comments(tracker) == """
@@ -38,11 +34,7 @@ test "an adopted key's comment says so for as long as it's trusted" {
 }
 
 test "a forgotten key has neither a record nor a comment" {
-  var tracker = Tracker.new()
-  for day in 0..=3 {
-    _ = tracker.observe(on_day(day, [key(1), key(2), revoked(3)]), policy)
-  }
-
+  var tracker = after_hold_down([key(1), key(2), revoked(3)])
   for number in 2..=3 { _ = tracker.forget(key(u8(number)).id) }
   expect render(".", tracker) == """
     ; Written by holddown. Edits will be lost.

@@ -1,15 +1,6 @@
 import system { FakeDisk }
-import ./dnskey { Dnskey, KeyId }
 import ./histories { Steps, anchors_of }
-import ./samples { key, on_day, policy, revoked }
-
-const twin = Dnskey { ..key(1), id: KeyId { algorithm: 8, public_key: [0, 0, 0, 1] } }
-
-fn after_hold_down(keys: List<Dnskey>) -> Tracker {
-  var tracker = Tracker.new()
-  for number in 0..=3 { _ = tracker.observe(on_day(number, keys), policy) }
-  tracker
-}
+import ./samples { after_hold_down, key, on_day, policy, revoked, twin }
 
 // As when the anchor file is up to date.
 fn forget_tag(edit tracker: Tracker, tag: u16) -> Change? {

@@ -2,15 +2,11 @@
 // time with an anchor file from another.
 import ./anchor_file
 import ./dnskey { Dnskey, KeyId }
-import ./samples { key, on_day, policy }
+import ./samples { key, on_day, policy, twin }
 import ./tracker { Tracker }
 
 // The first two share the tag 1034, and under flags 259 they have the third's, 1036.
-pub const ids: List<KeyId> = [
-  key(1).id,
-  KeyId { algorithm: 8, public_key: [0, 0, 0, 1] },
-  key(3).id,
-]
+pub const ids: List<KeyId> = [key(1).id, twin.id, key(3).id]
 
 pub type Which = Int where 0 <= it < 3
 

@@ -3,21 +3,12 @@ import io
 import system { FakeDisk, FakeLog }
 import unix { FileIdentity }
 import ./histories { Steps, anchors_of }
-import ./samples { key, on_day, policy, revoked }
+import ./samples { after_hold_down, key, on_day, policy, revoked }
 
 with Fs, Disk, FileInfo, FileControl = FakeDisk.new(), Log = FakeLog.new()
 
 fn root_store() -> Store {
   Store { zone: ".", state_path: "state.json", anchor_path: "anchors" }
-}
-
-fn trusting(keys: [u8]) -> Tracker {
-  var tracker = Tracker.new()
-  for day in 0..=3 {
-    _ = tracker.observe(on_day(day, keys.map(number => key(number))), policy)
-  }
-
-  tracker
 }
 
 test "the state reads back as it was saved" (tracker: Tracker) {
@@ -31,7 +22,7 @@ test "a state from before keys could be adopted still loads" {
     `{"zone":".","tracker":{"latest":"2020-01-04T00:00:00.000Z","keys":[`,
     `[{"algorithm":8,"public_key":"AAE="},{"flags":257,"state":"valid"}]]}}`,
   ]))
-  expect root_store().load() == trusting([1])
+  expect root_store().load() == after_hold_down([key(1)])
 }
 
 test "a state from before keys could be forgotten still loads, and hides no key" {
@@ -43,7 +34,7 @@ test "a state from before keys could be forgotten still loads, and hides no key"
 }
 
 test "the state is on the disk before the anchor file is touched" {
-  root_store().commit(trusting([1]))
+  root_store().commit(after_hold_down([key(1)]))
   expect Disk.draft.calls.map(call => call.args.name) == ["state.json", "anchors"]
 
   // A save is durable once it has its name and its folder has been synced.
@@ -62,12 +53,12 @@ test "if any step of saving the state fails, the anchor file stays as it was" {
     else => Disk.publish.answer_next(:failed(:other))
   }
 
-  expect root_store().commit(trusting([1])) fails io.Error { .. }
+  expect root_store().commit(after_hold_down([key(1)])) fails io.Error { .. }
   expect Fs.files["anchors"] == "old"
 }
 
 test "when the last trusted key is revoked, that's saved and there's an alarm" {
-  var tracker = trusting([1])
+  var tracker = after_hold_down([key(1)])
   root_store().commit(tracker)
   anchors = io.read("anchors")
   _ = tracker.observe(on_day(4, [revoked(1), key(2)]), policy)
@@ -78,18 +69,18 @@ test "when the last trusted key is revoked, that's saved and there's an alarm" {
 }
 
 test "the anchor file is replaced only if it differs" {
-  root_store().commit(trusting([1]))
+  root_store().commit(after_hold_down([key(1)]))
   anchors = io.read("anchors")
-  root_store().commit(trusting([1]))
+  root_store().commit(after_hold_down([key(1)]))
   expect Log.lines == ["info: replaced the anchor file"]
 
   Fs.files["anchors"] = copy "edited".bytes
-  root_store().commit(trusting([1]))
+  root_store().commit(after_hold_down([key(1)]))
   expect io.read("anchors") == anchors
 }
 
 test "a damaged state is refused" {
-  root_store().commit(trusting([1]))
+  root_store().commit(after_hold_down([key(1)]))
   saved = io.read("state.json")
   Fs.files["state.json"] =
     each(copy saved[..saved.size - 1], [], copy `{"zone":".","tracker":{}}`.bytes)
@@ -97,7 +88,7 @@ test "a damaged state is refused" {
 }
 
 test "another zone's state is refused" {
-  root_store().commit(trusting([1]))
+  root_store().commit(after_hold_down([key(1)]))
   expect Store { ..root_store(), zone: "example." }.load() fails error.Error { .. }
 }
 
@@ -127,13 +118,13 @@ test "a fresh start is refused only if the anchor file's first line is the progr
   Fs.files["anchors"] = copy each("", "; Mine.\n; Written by holddown. Edits will be lost.\n").bytes
   expect root_store().resume() == Tracker.new()
 
-  root_store().commit(trusting([1]))
+  root_store().commit(after_hold_down([key(1)]))
   io.remove("state.json")
   expect root_store().resume() fails error.Error { .. }
 }
 
 test "an anchor file that can't be read isn't taken for the operator's own" {
-  root_store().commit(trusting([1]))
+  root_store().commit(after_hold_down([key(1)]))
   if each(false, true) { io.remove("state.json") }
   Fs.denied = ["anchors"]
   expect root_store().resume() fails io.Error { reason: :denied, .. }

@@ -1,17 +1,12 @@
 import ./dnskey { Dnskey, KeyId }
 import ./observation { Observation }
-import ./samples { day, key, on_day, policy, revoked }
-
-fn Tracker.see(edit self, first_day: Int, last_day: Int, keys: List<Dnskey>) {
-  for number in first_day..=last_day { _ = @observe(on_day(number, keys), policy) }
-}
+import ./samples { after_hold_down, day, in_every_state, key, on_day, policy, revoked, see, twin }
 
 fn Tracker.state(self, number: u8) -> State { @state_of(key(number).id) }
 
 test "a whole rollover" {
-  var tracker = Tracker.new()
-  tracker.see(0, 3, [key(1)])
-  tracker.see(4, 6, [key(1), key(2)])
+  var tracker = after_hold_down([key(1)])
+  see(edit tracker, 4, 6, [key(1), key(2)])
   expect tracker.state(1) == :valid and tracker.state(2) == :add_pending(day(4))
   expect tracker.observe(on_day(7, [revoked(1), key(2)]), policy) == [
     Change {
@@ -24,85 +19,69 @@ test "a whole rollover" {
     Change { key: key(2), from: :add_pending(day(4)), to: :valid, reason: :hold_down_passed },
   ]
 
-  tracker.see(8, 10, [key(2)])
+  see(edit tracker, 8, 10, [key(2)])
   expect tracker.state(1) == :removed
 
-  tracker.see(11, 20, [key(1), key(2), key(1, 0x8101)])
+  see(edit tracker, 11, 20, [key(1), key(2), key(1, 0x8101)])
   expect tracker.state(1) == :removed and tracker.state(2) == :valid
 }
 
 test "a key that's listed with and without the revoke bit is revoked" {
-  var tracker = Tracker.new()
-  tracker.see(0, 3, [key(1), revoked(1), revoked(2), key(2)])
+  tracker = after_hold_down([key(1), revoked(1), revoked(2), key(2)])
   expect tracker.state(1).is_retired() and tracker.state(2).is_retired()
 }
 
 test "only key-signing keys are followed, but any key can be revoked" {
-  var tracker = Tracker.new()
-  tracker.see(0, 3, [key(1, 256), key(2, 1), key(3)])
+  var tracker = after_hold_down([key(1, 256), key(2, 1), key(3)])
   expect tracker.keys.keys() == [key(3).id]
-  tracker.see(4, 4, [key(3, 128)])
+  see(edit tracker, 4, 4, [key(3, 128)])
   expect tracker.state(3) == :revoked(day(4))
 }
 
 test "keys that share a tag are followed separately" {
-  twin = Dnskey { ..key(1), id: KeyId { algorithm: 8, public_key: [0, 0, 0, 1] } }
   expect twin.tag() == key(1).tag()
-  var tracker = Tracker.new()
-  tracker.see(0, 3, [key(1)])
-  tracker.see(4, 4, [twin])
+  var tracker = after_hold_down([key(1)])
+  see(edit tracker, 4, 4, [twin])
   expect tracker.state(1) == :missing and tracker.state_of(twin.id) == :add_pending(day(4))
 }
 
 test "a revoked public key under another algorithm number is another key" {
   other = Dnskey { ..key(1), id: KeyId { ..key(1).id, algorithm: 10 } }
-  var tracker = Tracker.new()
-  tracker.see(0, 3, [revoked(1), other])
+  tracker = after_hold_down([revoked(1), other])
   expect tracker.state(1).is_retired() and tracker.state_of(other.id) == :valid
 }
 
 test "a key has the flags that it was last seen with" {
-  var tracker = Tracker.new()
-  tracker.see(0, 3, [key(1)])
-  tracker.see(4, 4, [key(1, 0x8101)])
-  tracker.see(2, 2, [key(1)])
+  var tracker = after_hold_down([key(1)])
+  see(edit tracker, 4, 4, [key(1, 0x8101)])
+  see(edit tracker, 2, 2, [key(1)])
   expect tracker.keys[key(1).id] == Entry { flags: 0x8101, state: :valid }
 }
 
 test "an adopted key goes missing, comes back and is revoked like any other" {
   var tracker = Tracker.new()
   expect tracker.adopt(key(1)) == Change { key: key(1), from: :start, to: :valid, reason: :adopted }
-  tracker.see(0, 9, [])
+  see(edit tracker, 0, 9, [])
   expect tracker.state(1) == :missing
-  tracker.see(10, 10, [key(1)])
+  see(edit tracker, 10, 10, [key(1)])
   expect tracker.keys[key(1).id] == Entry { flags: 257, state: :valid, is_adopted: true }
-  tracker.see(11, 11, [revoked(1)])
+  see(edit tracker, 11, 11, [revoked(1)])
   expect tracker.state(1) == :revoked(day(11))
 }
 
 test "adopting a key ends its own wait and no other, and isn't an observation" {
   var tracker = Tracker.new()
-  tracker.see(0, 1, [key(1), key(2)])
+  see(edit tracker, 0, 1, [key(1), key(2)])
   expect tracker.adopt(key(1))?.from == :add_pending(day(0))
   expect tracker.state(1) == :valid and tracker.state(2) == :add_pending(day(0))
   expect tracker.latest == day(1)
 }
 
 test "adopting doesn't change a key that's valid, missing, revoked or removed" {
-  var tracker = Tracker.new()
-  tracker.see(0, 3, [key(1), key(2), revoked(4)])
-  tracker.see(4, 6, [key(1), revoked(3)])
+  var tracker = after_hold_down([key(1), key(2), revoked(4)])
+  see(edit tracker, 4, 6, [key(1), revoked(3)])
   before = tracker
   expect tracker.adopt(key(u8(each(1..=4)), 0x8101)) is none and tracker == before
-}
-
-// Key 1 is valid, 2 is missing, 3 is revoked, 4 is removed, 5 is waiting, and 6 was adopted.
-fn in_every_state() -> Tracker {
-  var tracker = Tracker.new()
-  tracker.see(0, 3, [key(1), key(2), revoked(4)])
-  tracker.see(4, 6, [key(1), revoked(3), key(5)])
-  _ = tracker.adopt(key(6))
-  tracker
 }
 
 test "forgetting a key leaves the others as they were, in order, and isn't an observation" {
@@ -120,9 +99,9 @@ test "a forgotten key waits out a whole new hold-down, which no late observation
   from = tracker.state(number)
   expect tracker.forget(key(number).id)
     == Change { key: key(number), from, to: :start, reason: :forgotten }
-  tracker.see(0, 9, [key(number)])
+  see(edit tracker, 0, 9, [key(number)])
   expect tracker.state(number) == :add_pending(day(7))
-  tracker.see(10, 10, [key(number)])
+  see(edit tracker, 10, 10, [key(number)])
   expect tracker.keys[key(number).id] == Entry { flags: 257, state: :valid }
 }
 
@@ -134,10 +113,10 @@ test "a revoked key that's forgotten stays revoked, and is hidden until it's lis
   expect tracker.adopt(key(number)) is none
 
   listed = each(key(number), revoked(number))
-  tracker.see(0, 6, [listed])
-  tracker.see(7, 10, [])
+  see(edit tracker, 0, 6, [listed])
+  see(edit tracker, 7, 10, [])
   expect not tracker.keys[id].is_shown()
-  tracker.see(11, 20, [listed])
+  see(edit tracker, 11, 20, [listed])
   expect tracker.keys[id].is_shown() and tracker.state(number).is_retired()
 }
 
