@@ -1,5 +1,5 @@
-import ./histories { Step, Steps, anchors_of }
 import ./samples { revoked }
+import ./tracker_generator { Step, Steps, anchors_of, confusable_ids, trackers_after }
 
 // As earlier releases wrote it.
 fn without_digests(tracker: Tracker) -> Text {
@@ -7,17 +7,17 @@ fn without_digests(tracker: Tracker) -> Text {
 }
 
 test "a revocation isn't taken for that of another key with the same tag" {
-  twins = histories.trackers([Step { act: :adopt, which: 0 }, Step { act: :adopt, which: 1 }])
+  twins = trackers_after([Step { act: :adopt, which: 0 }, Step { act: :adopt, which: 1 }])
   var first = copy twins[2], second = copy twins[2]
-  _ = first.revoke([Dnskey { ..revoked(0), id: histories.ids[0] }])
-  _ = second.revoke([Dnskey { ..revoked(0), id: histories.ids[1] }])
+  _ = first.revoke([Dnskey { ..revoked(0), id: confusable_ids[0] }])
+  _ = second.revoke([Dnskey { ..revoked(0), id: confusable_ids[1] }])
   expect lost_revocations(anchors_of(first), second) == [1034]
 }
 
 test "a file with no digests fits the state that it was made from, and none that revokes nothing" (
   steps: Steps,
 ) {
-  trackers = histories.trackers(steps)
+  trackers = trackers_after(steps)
   for tracker in trackers {
     text = without_digests(tracker)
     expect lost_revocations(text, tracker).is_empty()
@@ -27,12 +27,12 @@ test "a file with no digests fits the state that it was made from, and none that
 
 test "a file with no digests fits its state, even if one key has the tag that another used to" {
   steps = [Step { act: :revoke_with_odd, which: 2 }, Step { act: :revoke_with_odd, which: 0 }]
-  tracker = histories.trackers(steps)[2]
+  tracker = trackers_after(steps)[2]
   expect lost_revocations(without_digests(tracker), tracker).is_empty()
 }
 
 test "a file with no digests fits a later state, in which a revoked key's flags have changed" {
   steps = [Step { act: :revoke, which: 0 }, Step { act: :see_with_odd_flags, which: 0 }]
-  trackers = histories.trackers(steps)
+  trackers = trackers_after(steps)
   expect lost_revocations(without_digests(trackers[1]), trackers[2]).is_empty()
 }

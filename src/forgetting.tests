@@ -1,6 +1,6 @@
 import system { FakeDisk }
-import ./histories { Steps, anchors_of }
 import ./samples { after_hold_down, key, on_day, policy, revoked, twin }
+import ./tracker_generator { Steps, anchors_of, confusable_ids, trackers_after }
 
 // As when the anchor file is up to date.
 fn forget_tag(edit tracker: Tracker, tag: u16) -> Change? {
@@ -54,7 +54,7 @@ test "however far behind the anchor file is, success means that the named key is
   steps: Steps,
 ) with Fs, Disk, FileInfo, FileControl = FakeDisk.new() {
   store = Store { zone: ".", state_path: "state.json", anchor_path: "anchors" }
-  trackers = histories.trackers(steps)
+  trackers = trackers_after(steps)
   state = trackers[steps.size]
   for writer in trackers {
     for tag in [u16(1034), 1036, 1038] {
@@ -72,7 +72,7 @@ test "however far behind the anchor file is, success means that the named key is
         expect store.resume() == state and io.read_text("anchors") == anchors_of(writer)
 
         // The tag is shared or unknown, or else it may be that of a key that's still on the books.
-        has_new_key = histories.ids.any(id => is_shown(state, id) and not is_shown(writer, id))
+        has_new_key = confusable_ids.any(id => is_shown(state, id) and not is_shown(writer, id))
         expect in_state.size != 1
         expect named.is_empty() or named.any(id => is_shown(state, id)) or has_new_key
       }

@@ -2,8 +2,8 @@ import error
 import io
 import system { FakeDisk, FakeLog }
 import unix { FileIdentity }
-import ./histories { Steps, anchors_of }
 import ./samples { after_hold_down, key, on_day, policy, revoked }
+import ./tracker_generator { Steps, anchors_of, trackers_after }
 
 with Fs, Disk, FileInfo, FileControl = FakeDisk.new(), Log = FakeLog.new()
 
@@ -93,7 +93,7 @@ test "another zone's state is refused" {
 }
 
 test "a state is refused just if the anchor file shows a revocation that it lacks" (steps: Steps) {
-  trackers = histories.trackers(steps)
+  trackers = trackers_after(steps)
   for state in trackers {
     root_store().save_state(state)
     for writer in trackers {
