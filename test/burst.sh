@@ -2,20 +2,10 @@
 # Moves 800 observations in, oldest first, while the built program, $PROGRAM, is running. Only a real
 # folder can change while it's being listed. It starts in an empty folder.
 set -eu
+. "$(dirname "$0")/helpers.sh"
 
 a='15 AQEBAQEBAQEBAQEBAQEBAQEBAQEBAQEBAQEBAQEBAQE='  # Its tag is 5152.
 b='15 AgICAgICAgICAgICAgICAgICAgICAgICAgICAgICAgI='  # Its tag is 9264.
-
-# wait_for TEST...: waits up to thirty seconds for the test to pass.
-wait_for() {
-  for _ in $(seq 1500); do
-    if "$@"; then return; fi
-    sleep 0.02
-  done
-  echo "still not true: $*"
-  tail log
-  exit 1
-}
 
 is_empty() { test -z "$(ls in)"; }
 
@@ -50,8 +40,6 @@ burst() {
   wait $pid 2> /dev/null || true
   if grep -m 3 -E 'late observation|a gap of' log; then exit 1; fi
 }
-
-trusted() { sed -n 's/^\. IN DNSKEY .* ; key //p' anchors | xargs; }
 
 write_backlog 48
 for _ in $(seq 30); do

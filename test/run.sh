@@ -1,21 +1,11 @@
 #!/bin/sh
 # Runs the built program, $PROGRAM, with real files and signals. It starts in an empty folder.
 set -eu
+. "$(dirname "$0")/helpers.sh"
 
 old='15 l02Woi0iS8Aa25FQkUd9RMzZHJpBoRQwAQEX1SxZJA4='  # Its tag is 3613.
 new='15 zPnZ/QwEe7S8C5SPz2OfS5RR40ATk2/rYnE9xHIEijs='  # Its tag is 35217.
 spare='AQEBAQEBAQEBAQEBAQEBAQEBAQEBAQEBAQEBAQEBAQE='   # Its tag is 5152.
-
-# wait_for TEST...: waits up to thirty seconds for the test to pass.
-wait_for() {
-  for _ in $(seq 600); do
-    if "$@"; then return; fi
-    sleep 0.05
-  done
-  echo "still not true: $*"
-  cat log
-  exit 1
-}
 
 start() {
   "$PROGRAM" --observations in --state state --anchors anchors --query-interval 25h 2>> log &
@@ -48,8 +38,6 @@ observe() {
   done
   wait_for test ! -e "in/$last.keys"
 }
-
-trusted() { sed -n 's/^\. IN DNSKEY .* ; key //p' anchors | xargs; }
 
 mkdir in
 start
