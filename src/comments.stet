@@ -49,7 +49,12 @@ fn label_of(key: Dnskey, digests: Map<Text, u16>) -> Label {
 }
 
 fn tags_by_digest(comments: [Comment]) -> Map<Text, u16> {
-  Map.of_pairs(comments.filter_map(comment => (try comment.label.digest, comment.label.tag)))
+  var digests = Map<Text, u16>()
+  for comment in comments {
+    if comment.label.digest is some(digest) { digests[digest] = comment.label.tag }
+  }
+
+  digests
 }
 
 // The tags of the comments that are left when each key has accounted for one.
