@@ -6,7 +6,6 @@ import tasks
 import ./batching
 import ./clearing
 import ./dnskey { KeyId }
-import ./inbox
 import ./rollover { Policy }
 import ./silence { Silence, Time }
 import ./store { Store }
@@ -20,8 +19,9 @@ const recheck_interval = 10s
 const folder_is_gone = "the folder of observations was moved or removed"
 
 // Runs until it's canceled or a file operation fails. It's safe to kill at any point, because an
-// observation is only deleted once the state has been saved.
-pub fn run(inbox_path: Path, store: Store, policy: Policy) {
+// observation is only deleted once the state has been saved. The folder is already being watched,
+// so no file can arrive unseen between the first listing and the first wait.
+pub fn run(inbox_path: Path, store: Store, policy: Policy, edit watch: file_watch.TreeWatch) {
   // There's one tracker. It begins as the one that was saved, and only batches change it.
   claim Store.load.calls.size <= 1
   claim before update.apply(tracker) {
@@ -90,8 +90,6 @@ pub fn run(inbox_path: Path, store: Store, policy: Policy) {
       and time == now
   }
 
-  // The watch begins before the first listing, so that no file can arrive unseen between the two.
-  var watch = inbox.watch(inbox_path)
   folder = io.Folder.open_to_edit(inbox_path)
   var tracker = store.resume()
   var held = batching.HeldSince()

@@ -50,15 +50,6 @@ pub fn watch(path: Path) -> file_watch.TreeWatch {
   file_watch.watch_tree(path, ["/{rejected_folder}"])
 }
 
-// Fails if the folder can't be watched or opened, as a normal start would.
-pub fn check_path(path: Path) {
-  claim never uses files except [files.read]
-
-  var trial = watch(path)
-  trial.close()
-  _ = io.Folder.open_to_read(path)
-}
-
 pub fn examine_all(folder: io.Folder, entries: [io.Entry]) -> Findings {
   claim never uses files except [files.read]
   claim if succeeds { is_in_order(result.accepted) }

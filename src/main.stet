@@ -114,15 +114,15 @@ fn run(options: Options) -> u8 {
   policy = Policy { hold_down: options.hold_down, query_interval: options.query_interval }
   store.check_anchor_path()
 
-  // Whatever stops the daemon stops the other two, though they don't watch the folder.
-  if options.adopt or options.forget is not none { inbox.check_path(inbox_path) }
-
+  // This is the daemon's. It begins here, with the other checks, so that a folder that can't be
+  // read or watched stops adopting and forgetting too.
+  var watch = inbox.watch(inbox_path)
   if options.adopt {
     adoption.run(inbox_path, store)
   } else if options.forget is some(tag) {
     forgetting.run(store, tag)
   } else {
-    daemon.run(inbox_path, store, policy)
+    daemon.run(inbox_path, store, policy, edit watch)
   }
 
   0
