@@ -59,7 +59,8 @@ None.
   the wait of a key that it lacks, and does nothing else.
 - A late observation that arrives after trust was given doesn't undo it.
 - A file is rejected if it's malformed, unreadable, not a regular file, over 1 MiB, or dated
-  more than five minutes ahead. One with no `end` is first given a minute since it was last written.
+  more than five minutes ahead. One with no `end` is first given a minute since it was last written,
+  but no time if its modified time is a minute or more ahead, as it may be on a network disk.
   It replaces any file of the same name in `rejected/`.
 - While a file is unfinished, the whole ones wait for it, whatever their modified times. So even a
   revocation can be held up, for little over a minute from when this run of the program first finds
