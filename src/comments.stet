@@ -22,6 +22,7 @@ pub fn lost_revocations(contents: [u8], tracker: Tracker) -> List<u16> {
   // A wrong guess leaves comments unmatched that are really about these keys, so the one that
   // leaves fewer is believed, and a state is refused only if neither accounts for them all.
   by_usual_flags = unmatched_tags(shown, revoked.map(key => with_usual_flags(key.id)))
+  if by_usual_flags.is_empty() { return [] }
   by_own_flags = unmatched_tags(shown, revoked)
   if by_own_flags.size < by_usual_flags.size { by_own_flags } else { by_usual_flags }
 }
