@@ -72,10 +72,10 @@ These are the ones that neither SPEC.md nor README.md gives.
 - The clock counts as set back if it's behind the newest observation by more than the query interval
   plus five minutes when another arrives. Every wait then restarts, and the newest observation counts as
   a query interval old, so that new ones aren't late.
-- Silence is counted from the newest observation's own time, so late and rejected files don't end it, and
-  nor does a newer observation that's itself too old. In case the clock is set back, the alarm also comes
-  once this run has gone a query interval without a new observation, plus up to five minutes if the
-  newest was dated ahead.
+- Silence is counted from the newest observation's own time, or from the start if there's none. Late and
+  rejected files don't end it, and nor does a newer observation that's itself too old. In case the clock
+  is set back, the alarm also comes once this run has gone a query interval without a new observation,
+  plus up to five minutes if the newest was dated ahead.
 - That alarm changes no key and no file, and is raised again after a restart. It comes once the waiting
   files are dealt with, so there's none for a silence that ended while the program was stopped. Files
   that are unfinished or still arriving put it off by little over a minute at most.
