@@ -16,17 +16,19 @@ pub const daily = "{paths} --query-interval 25h --hold-down 2d"
 // What to add to the options for a normal start, an adoption and forgetting.
 pub const every_mode = ["", "--adopt", "--forget 9264"]
 
-// Keys as an observation lists them. A has the tag 5152, B 9264, C 13376, and D the same as A.
+// Keys as an observation lists them.
 pub const old_key = "257 8 AAE="
-
 pub const old_key_revoked = "385 8 AAE="
 pub const new_key = "257 8 AAI="
+
+// A has the tag 5152, B has 9264, C has 13376, and D shares A's.
 pub const key_a = "257 15 AQEBAQEBAQEBAQEBAQEBAQEBAQEBAQEBAQEBAQEBAQE="
 pub const key_a_revoked = "385 15 AQEBAQEBAQEBAQEBAQEBAQEBAQEBAQEBAQEBAQEBAQE="
 pub const key_b = "257 15 AgICAgICAgICAgICAgICAgICAgICAgICAgICAgICAgI="
 pub const key_c = "257 15 AwMDAwMDAwMDAwMDAwMDAwMDAwMDAwMDAwMDAwMDAwM="
 pub const key_c_revoked = "385 15 AwMDAwMDAwMDAwMDAwMDAwMDAwMDAwMDAwMDAwMDAwM="
 pub const key_d = "257 15 AgEAAQEBAQEBAQEBAQEBAQEBAQEBAQEBAQEBAQEBAQE="
+
 pub const silence_alarm = "error: ALARM: observations have stopped"
 
 pub fn start(options: Str) -> HostProcess {
